@@ -1,0 +1,13 @@
+// A brood is the cicadas of one cycle that were laid in one grove in one year.
+
+pub const shortest_cycle = 2
+pub const longest_cycle = 19
+
+pub type Cycle = Int where shortest_cycle <= it <= longest_cycle
+
+pub data Brood { cycle: Cycle, laid: Int, count: Size }
+
+// The year in which it comes above ground.
+pub fn Brood.due(self) -> Int { @laid + @cycle }
+
+pub fn headcount(broods: [Brood]) -> Int { broods.sum(brood => Int(brood.count)) }
