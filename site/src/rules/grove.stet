@@ -1,0 +1,100 @@
+// One grove, from summer to summer. A grove knows nothing of the others, so nothing in it can mate
+// with, or be eaten in place of, anything elsewhere.
+import ./birds { Flock, cicadas_per_bird, resident_birds }
+import ./brood { Brood, Cycle, headcount }
+import ./mating
+import ./wood { Wood }
+
+pub type Grove {
+  pub readonly year: Int,
+  // This is none in a clearing.
+  pub readonly wood: Wood?,
+  pub readonly birds: Flock,
+  // Those laid this year are still eggs in twigs, and the rest are nymphs underground.
+  pub readonly broods: List<Brood>,
+}
+  // No brood is ever kept waiting past its year.
+  claim every brood in @broods { brood.laid <= @year < brood.laid + brood.cycle }
+
+// What happened above ground in one grove in one year.
+pub data Summer {
+  // The flock that was waiting.
+  birds: Flock,
+  emerged: List<Brood>,
+  // The same broods in the same order, less what the birds ate.
+  survivors: List<Brood>,
+  clutches: List<Brood>,
+}
+
+pub fn Summer.eaten(self) -> Int { headcount(@emerged) - headcount(@survivors) }
+
+pub fn Summer.is_collision(self) -> Bool { @emerged.size > 1 }
+
+pub fn Grove.new(year: Int, wood: Wood?, take broods: List<Brood>) -> Grove {
+  require broods.all(brood => brood.laid <= year < brood.due())
+
+  Grove { year, wood, birds: resident_birds, broods }
+}
+
+pub fn Grove.room(self) -> Size { @wood?.room(@year) else 0 }
+
+// Moves on to the next year, and plays out its summer.
+pub fn Grove.pass_year(edit self) -> Summer {
+  claim @year == old @year + 1
+
+  // Exactly the broods that were laid a cycle ago come up, and the rest wait on untouched.
+  claim result.emerged == (old @broods).filter(brood => brood.laid + brood.cycle == @year)
+  claim @broods
+    == (old @broods).filter(brood => brood.laid + brood.cycle != @year) + result.clutches
+
+  // The birds eat their fill, or all that there is.
+  claim result.birds == old @birds
+  claim headcount(result.survivors)
+    == max(0, headcount(result.emerged) - old @birds * cicadas_per_bird)
+  claim if headcount(result.emerged) >= old @birds * cicadas_per_bird { @birds > old @birds }
+
+  // Every egg is this year's, and has parents that came up here this year and weren't eaten.
+  claim are_left_of(result.survivors, result.emerged)
+  claim every clutch in result.clutches {
+    clutch.laid == @year and mating.has_parents_among(result.survivors, clutch.cycle)
+  }
+
+  year = @year + 1
+  emerged = @broods.filter(brood => brood.due() == year)
+  waiting = @broods.filter(brood => brood.due() != year)
+  survivors = run_the_gauntlet(emerged, @birds)
+  wood = if @wood is some(wood) and year < wood.falls() { some(wood) } else { none }
+  clutches = mating.lay_eggs(survivors, wood?.room(year) else 0, year)
+  summer = Summer { birds: @birds, emerged, survivors, clutches }
+
+  self = Grove {
+    year,
+    wood,
+    birds: birds.next_flock(@birds, summer.eaten()),
+    broods: waiting + summer.clutches,
+  }
+
+  summer
+}
+
+pub spec fn are_left_of(survivors: [Brood], emerged: [Brood]) -> Bool {
+  survivors.size == emerged.size and every i, left in survivors {
+    left.cycle == emerged[i].cycle
+      and left.laid == emerged[i].laid
+      and left.count <= emerged[i].count
+  }
+}
+
+// What is left of each brood once the birds have eaten.
+fn run_the_gauntlet(emerged: [Brood], flock: Flock) -> List<Brood> {
+  claim are_left_of(result, emerged)
+  claim headcount(result) == max(0, headcount(emerged) - flock * cicadas_per_bird)
+
+  losses = birds.losses(emerged.map(brood => brood.count), flock)
+  var survivors = List<Brood>()
+  for at, brood in emerged {
+    survivors.push(Brood { ..brood, count: brood.count - losses[at] })
+  }
+
+  survivors
+}

@@ -1,0 +1,17 @@
+// A wood grows up, stands for a long time, and falls. Cicadas can lay only in its twigs.
+
+pub const years_to_grow = 20
+pub const lifespan = 220
+
+// A grown wood has twigs for this many eggs a year.
+pub const full_room = 40_000
+
+pub data Wood { planted: Int }
+
+// The first year in which it no longer stands.
+pub fn Wood.falls(self) -> Int { @planted + lifespan }
+
+pub fn Wood.room(self, year: Int) -> Size {
+  if year >= @falls() { return 0 }
+  full_room / years_to_grow * (year - @planted).clamp(0, years_to_grow)
+}
