@@ -1,7 +1,7 @@
 // One grove, from summer to summer. A grove knows nothing of the others, so nothing in it can mate
 // with, or be eaten in place of, anything elsewhere.
 import ./birds { Flock, cicadas_per_bird, resident_birds }
-import ./brood { Brood, Cycle, headcount }
+import ./brood { Brood, Cycle, cohort_size, headcount }
 import ./mating
 import ./wood { Wood }
 
@@ -97,4 +97,59 @@ fn run_the_gauntlet(emerged: [Brood], flock: Flock) -> List<Brood> {
   }
 
   survivors
+}
+
+// This year's eggs, which are all that a keeper can move.
+pub fn Grove.twigs(self) -> List<Brood> { @broods.filter(brood => brood.laid == @year) }
+
+// Those that have hatched and dug in.
+pub fn Grove.nymphs(self) -> List<Brood> { @broods.filter(brood => brood.laid != @year) }
+
+pub type Share = all | half
+
+// Takes away this year's eggs of one cycle, or half of them. It's none if there aren't any, or if
+// half of them wouldn't fill a twig.
+pub fn Grove.cut_twig(edit self, cycle: Cycle, share: Share) -> Brood? {
+  claim identical(self, Grove { ..old self, broods: @broods })
+  claim if result is none { identical(self, old self) }
+  claim if result is some(twig) {
+    twig.cycle == cycle and twig.laid == @year and every length: Int {
+      every laid: Int {
+        cohort_size(@broods, length, laid) + cohort_size([twig], length, laid)
+          == cohort_size(old @broods, length, laid)
+      }
+    }
+  }
+
+  at = try @broods.find_where(brood => brood.cycle == cycle and brood.laid == @year)
+  if share == :all { return @broods.remove(at) }
+  half = @broods[at].count / 2
+  if half < mating.smallest_clutch { return none }
+  @broods[at].count -= half
+  Brood { cycle, laid: @year, count: half }
+}
+
+// Eggs of the same cycle that are here already become one brood with these.
+pub fn Grove.hang_twig(edit self, twig: Brood) {
+  require twig.laid == @year
+  claim identical(self, Grove { ..old self, broods: @broods })
+  claim every length: Int {
+    every laid: Int {
+      cohort_size(@broods, length, laid)
+        == cohort_size(old @broods, length, laid) + cohort_size([twig], length, laid)
+    }
+  }
+
+  if @broods.find_where(brood => brood.cycle == twig.cycle and brood.laid == @year) is some(at) {
+    @broods[at].count += twig.count
+  } else {
+    @broods.push(twig)
+  }
+}
+
+pub fn Grove.plant(edit self) {
+  require @wood is none
+  claim identical(self, Grove { ..old self, wood: Wood { planted: @year } })
+
+  @wood = Wood { planted: @year }
 }

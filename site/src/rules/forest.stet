@@ -1,0 +1,105 @@
+// The six groves together, and the two things that a keeper can do to them.
+import ./brood { Brood, Cycle, cohort_size }
+import ./grove { Grove, Share, Summer }
+import ./wood { Wood }
+
+pub const grove_count = 6
+pub const years_per_acorn = 40
+
+// A grove's position in the valley, from west to east.
+pub type Site = Int where 0 <= it < grove_count
+
+pub type Forest {
+  pub readonly year: Int,
+  pub readonly groves: List<Grove>,
+  pub readonly acorns: Size,
+}
+  claim @groves.size == grove_count
+  claim every grove in @groves { grove.year == @year }
+
+pub type Refusal = same_grove | no_wood | no_twig | no_acorn | already_wooded
+
+// The forest on the eve of year 1. The 3s and 4s of the first grove meet in year 7, and the third
+// grove is left empty as a nursery for their young.
+pub fn Forest.new() -> Forest {
+  Forest {
+    year: 0,
+    acorns: 2,
+    groves: [
+      Grove(0, Wood { planted: -90 }, [
+        Brood { cycle: 3, laid: -2, count: 6000 },
+        Brood { cycle: 4, laid: -1, count: 20_000 },
+      ]),
+      Grove(0, Wood { planted: -55 }, [Brood { cycle: 5, laid: -4, count: 16_000 }]),
+      Grove(0, Wood { planted: -20 }, []),
+      Grove(0, none, []),
+      Grove(0, Wood { planted: -130 }, [Brood { cycle: 4, laid: -3, count: 9000 }]),
+      Grove(0, none, []),
+    ],
+  }
+}
+
+// Moves on to the next year, and gives each grove's summer.
+pub fn Forest.pass_year(edit self) -> List<Summer> {
+  claim @year == old @year + 1
+  claim result.size == grove_count
+  claim every site in 0..grove_count {
+    result[site].emerged == (old @groves)[site].broods.filter(brood => brood.due() == @year)
+  }
+
+  var summers = List<Summer>()
+  for site in 0..grove_count { summers.push(@groves[site].pass_year()) }
+  @year += 1
+  if @year % years_per_acorn == 0 { @acorns += 1 }
+  summers
+}
+
+// Moves this year's eggs of one cycle to another wood.
+pub fn Forest.carry(edit self, from: Site, to: Site, cycle: Cycle, share: Share) {
+  claim if fails { identical(self, old self) }
+  claim @year == old @year
+
+  // No egg is lost, made up, or given another cycle or year on the way.
+  claim every length: Int {
+    every laid: Int {
+      cohort_size(@groves[from].broods, length, laid)
+          + cohort_size(@groves[to].broods, length, laid)
+        == cohort_size((old @groves)[from].broods, length, laid)
+          + cohort_size((old @groves)[to].broods, length, laid)
+    }
+  }
+
+  // Nothing that is underground is moved, and no third grove is touched.
+  claim every length: Int {
+    every laid: Int {
+      laid == @year
+        or cohort_size(@groves[from].broods, length, laid)
+          == cohort_size((old @groves)[from].broods, length, laid)
+    }
+  }
+
+  claim every site in 0..grove_count {
+    site == from or site == to or identical(@groves[site], (old @groves)[site])
+  }
+
+  if from == to { fail Refusal.same_grove }
+  if @groves[to].wood is none { fail Refusal.no_wood }
+  twig = @groves[from].cut_twig(cycle, share) else fail Refusal.no_twig
+  @groves[to].hang_twig(twig)
+}
+
+// Spends an acorn on a new wood in a clearing.
+pub fn Forest.plant(edit self, site: Site) {
+  claim succeeds == (old @acorns > 0 and (old @groves)[site].wood is none)
+  claim if fails { identical(self, old self) } else { @acorns == old @acorns - 1 }
+  claim if succeeds { @groves[site].wood == Wood { planted: @year } }
+  claim @year == old @year
+  claim every other in 0..grove_count { @groves[other].broods == (old @groves)[other].broods }
+
+  if @groves[site].wood is not none { fail Refusal.already_wooded }
+  if @acorns == 0 { fail Refusal.no_acorn }
+  @acorns -= 1
+  @groves[site].plant()
+}
+
+pub fn Forest.is_silent(self) -> Bool { @groves.all(grove => grove.broods.is_empty()) }
