@@ -1,5 +1,6 @@
 // One grove, from summer to summer. A grove knows nothing of the others, so nothing in it can mate
 // with, or be eaten in place of, anything elsewhere.
+import json { Json }
 import ./birds { Flock, cicadas_per_bird, resident_birds }
 import ./brood { Brood, Cycle, cohort_size, headcount }
 import ./mating
@@ -106,6 +107,7 @@ pub fn Grove.twigs(self) -> List<Brood> { @broods.filter(brood => brood.laid == 
 pub fn Grove.nymphs(self) -> List<Brood> { @broods.filter(brood => brood.laid != @year) }
 
 pub type Share = all | half
+pub Share is Json
 
 // Takes away this year's eggs of one cycle, or half of them. It's none if there aren't any, or if
 // half of them wouldn't fill a twig.

@@ -1,0 +1,86 @@
+// A keeper's thousand years. Nothing in them is left to chance, so a short journal of what the
+// keeper did is enough to save a game, or to turn it back to any earlier year.
+import json { Json }
+import ./brood { Cycle }
+import ./forest { Forest, Site }
+import ./grove { Share, Summer }
+
+pub const last_year = 1000
+
+pub type Deed = carry(from: Site, to: Site, cycle: Cycle, share: Share) | plant(site: Site)
+pub data Entry { year: Int, deed: Deed }
+pub data Journal { year: Int = 1, entries: List<Entry> = [] }
+
+pub Deed is Json
+pub Entry is Json
+pub Journal is Json
+
+// Each grove's summer in one year.
+pub data Year { number: Int, summers: List<Summer> }
+
+pub type Game {
+  pub readonly forest: Forest,
+  pub readonly history: List<Year>,
+  pub readonly entries: List<Entry>,
+}
+  claim 1 <= @forest.year <= last_year
+  claim @history.size == @forest.year
+  claim every at, year in @history { year.number == at + 1 }
+
+pub fn Game.new() -> Game {
+  var forest = Forest()
+  summers = forest.pass_year()
+  Game { forest, history: [Year { number: 1, summers }], entries: [] }
+}
+
+pub fn Game.year(self) -> Int { @forest.year }
+
+pub fn Game.this_year(self) -> read Year { @history[@history.size - 1] }
+
+pub fn Game.is_over(self) -> Bool { @year() == last_year or @forest.is_silent() }
+
+// Does nothing once the game is over.
+pub fn Game.pass_year(edit self) {
+  claim @year() == old @year() + if old @is_over() { 0 } else { 1 }
+
+  if @is_over() { return }
+  summers = @forest.pass_year()
+  @history.push(Year { number: @forest.year, summers })
+}
+
+// Fails with the forest's Refusal.
+pub fn Game.perform(edit self, deed: Deed) {
+  claim @year() == old @year() and @history == old @history
+  claim if fails { identical(self, old self) }
+
+  match deed {
+    :carry(from, to, cycle, share) => @forest.carry(from, to, cycle, share)
+    :plant(site) => @forest.plant(site)
+  }
+
+  @entries.push(Entry { year: @year(), deed })
+}
+
+pub fn Game.journal(self) -> Journal { Journal { year: @year(), entries: @entries } }
+
+// The journal as it stood at the start of that year, before the keeper did anything in it.
+pub fn Journal.turned_back_to(self, year: Int) -> Journal {
+  Journal { year, entries: @entries.filter(entry => entry.year < year) }
+}
+
+// Plays a journal from the beginning. It's none if the journal tells of something that couldn't
+// have happened.
+pub fn replay(journal: Journal) -> Game? {
+  var game = Game()
+  for entry in journal.entries {
+    if not game.reach(entry.year) { return none }
+    game.perform(entry.deed) catch _ { return none }
+  }
+
+  if game.reach(journal.year) { game } else { none }
+}
+
+fn Game.reach(edit self, year: Int) -> Bool {
+  while @year() < year and not @is_over() { @pass_year() }
+  @year() == year
+}

@@ -1,0 +1,69 @@
+import json
+import ./brood { Brood, headcount }
+
+type Move = wait(years: u8) | act(Deed) | carry_first_twig(from: Site, to: Site, share: Share)
+
+// A deed that is drawn at random is nearly always refused, so some moves pick a twig that exists.
+fn Game.make(edit self, move: Move) {
+  match move {
+    :wait(years) => for _ in 0..years % 8 { @pass_year() }
+    :act(deed) => @perform(deed) catch _ { return }
+    :carry_first_twig(from, to, share) => {
+      twigs = @forest.groves[from].twigs()
+      twig = twigs.first() else return
+      @perform(:carry(from, to, twig.cycle, share)) catch _ { return }
+    }
+  }
+}
+
+fn played(moves: [Move]) -> Game {
+  var game = Game()
+  for move in moves { game.make(move) }
+  game
+}
+
+test "a journal brings back the very same game" (moves: List<Move>) {
+  game = played(moves)
+  expect replay(json.decode<Journal>(json.encode(game.journal()))) == game
+}
+
+fn of_cycle(broods: [Brood], cycle: Int) -> Int {
+  headcount(broods.filter(brood => brood.cycle == cycle))
+}
+
+test "wherever eggs are carried, just as many come up a cycle later" (moves: List<Move>) {
+  game = played(moves)
+  for year in game.history {
+    for cycle in 2..=19 {
+      if year.number <= cycle { continue }
+      laid = game.history[year.number - cycle - 1].summers
+      expect year.summers.sum(summer => of_cycle(summer.emerged, cycle))
+        == laid.sum(summer => of_cycle(summer.clutches, cycle))
+    }
+  }
+}
+
+test "turning back forgets what was done in that year and since" {
+  var game = Game()
+  game.perform(:plant(3))
+  game.pass_year()
+  before = copy game
+  game.perform(:plant(5))
+  game.pass_year()
+  expect replay(game.journal().turned_back_to(2)) == before
+}
+
+test "a journal that couldn't have been played is refused" {
+  plant = Entry { year: 9, deed: :plant(3) }
+  expect replay(Journal { year: 9, entries: [plant] }) is not none
+  expect replay(Journal { year: 8, entries: [plant] }) is none
+  expect replay(Journal { year: 9, entries: [plant, plant] }) is none
+  expect replay(Journal { year: 0 }) is none
+  expect replay(Journal { year: 999 }) is none
+}
+
+test "time stops when the last cicada is gone" {
+  var game = Game()
+  for _ in 0..200 { game.pass_year() }
+  expect game.is_over() and game.year() == 61
+}
