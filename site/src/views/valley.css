@@ -1,0 +1,29 @@
+.valley {
+  overflow: hidden;
+  border-radius: 14px;
+  user-select: none;
+}
+
+.stretch {
+  position: relative;
+}
+
+canvas {
+  display: block;
+  width: 100%;
+  height: auto;
+}
+
+.plots {
+  position: absolute;
+  inset: 0;
+  display: grid;
+  grid-auto-columns: minmax(0, 1fr);
+  grid-auto-flow: column;
+}
+
+h2 {
+  padding-top: 0.6rem;
+  font-size: 0.95rem;
+  text-align: center;
+}
