@@ -8,11 +8,3 @@ test "the page opens on year 1, and a year passes at a press" {
   tab.click("Next year")
   expect tab.texts(css(".year")) == ["Year 2"]
 }
-
-test "trees stand in a wood, and not in a clearing" {
-  tab = open_tab("/")
-  scale = tab.bounding_box(css(".scenery")).width / 960.0
-  crown = tab.color_at(css(".scenery"), 76.0 * scale, 210.0 * scale)
-  sunset = tab.color_at(css(".scenery"), 556.0 * scale, 210.0 * scale)
-  expect crown.g > crown.r and sunset.r > sunset.g
-}

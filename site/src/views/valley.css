@@ -14,6 +14,11 @@ canvas {
   height: auto;
 }
 
+.wildlife {
+  position: absolute;
+  inset: 0;
+}
+
 .plots {
   position: absolute;
   inset: 0;
@@ -23,6 +28,7 @@ canvas {
 }
 
 h2 {
+  margin: 0;
   padding-top: 0.6rem;
   font-size: 0.95rem;
   text-align: center;

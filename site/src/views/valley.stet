@@ -1,9 +1,13 @@
 // The picture of the valley, with each grove's controls laid over it.
 import browser
+import ../paint/brush { mix }
+import ../paint/burrows
 import ../paint/landscape
+import ../paint/motion { Motion }
 import ../paint/stage
 import ../paint/trees
-import ../rules/forest { Site, grove_count }
+import ../paint/wildlife { Air }
+import ../rules/forest { Site }
 import ../state/keeper
 import ../words
 
@@ -42,6 +46,13 @@ view Stretch(sites: List<Site>) {
       aria-hidden="true"
       on.mount={await keep_scenery_painted(element, sites)}
     ></canvas>
+    <canvas
+      class="wildlife"
+      width={@pixels_across}
+      height={@pixels_down}
+      aria-hidden="true"
+      on.mount={await animate_wildlife(element, sites)}
+    ></canvas>
     <div class="plots">
       for site in sites { <h2>{words.grove_name(site)}</h2> }
     </div>
@@ -61,6 +72,22 @@ fn keep_scenery_painted(canvas: HTMLCanvasElement, sites: List<Site>) {
     }
 
     landscape.paint_grass(pen)
+    burrows.paint_depth_marks(pen, sites[sites.size - 1])
     await until keeper.game.forest != forest
+  }
+}
+
+fn animate_wildlife(canvas: HTMLCanvasElement, sites: List<Site>) {
+  pen = canvas.get_context("2d") else return
+  var motion = Motion(), airs = sites.map(_ => Air()), now = F64(keeper.game.year())
+  loop {
+    motion.tick(await Window.next_frame())
+    now = mix(now, F64(keeper.game.year()), motion.part(9.0))
+    stage.begin(pen, sites[0])
+    for at, site in sites {
+      burrows.paint_burrows(pen, site, keeper.game.forest.groves[site], now)
+      airs[at].drift_toward(keeper.game.this_year().summers[site], motion.part(3.5))
+      airs[at].paint(pen, site, motion.seconds)
+    }
   }
 }

@@ -1,0 +1,21 @@
+// What the page tests share.
+import test_tabs { BrowserTab, TestColor, css, open_tab }
+
+// Frames are slow to draw without a GPU, so the tests ask for few of them.
+pub fn open_game() -> BrowserTab {
+  tab = open_tab("/")
+  tab.set_frame_rate(5)
+  tab
+}
+
+pub fn pass_years(tab: BrowserTab, years: Int) {
+  for _ in 0..years { tab.click("Next year") }
+}
+
+// The color at a point of a canvas, in the units of a picture that is `width` across.
+pub fn color_in(tab: BrowserTab, canvas: Str, width: F64, x: F64, y: F64) -> TestColor {
+  scale = tab.bounding_box(css(canvas)).width / width
+  tab.color_at(css(canvas), x * scale, y * scale)
+}
+
+pub fn rgb(color: TestColor) -> (Int, Int, Int) { (color.r, color.g, color.b) }
