@@ -1,7 +1,7 @@
 // What flies: the cicadas that are above ground, and the birds that wait for them.
 import browser
 import math { tau }
-import ../rules/brood { Cycle, headcount, longest_cycle, shortest_cycle }
+import ../rules/brood { Cycle, count_of_cycle, longest_cycle, shortest_cycle }
 import ../rules/forest { Site }
 import ../rules/grove { Summer }
 import ./brush { Pen, mix, noise, oval }
@@ -22,7 +22,7 @@ pub fn Air.new() -> Air { Air {} }
 // Goes `part` of the way toward showing this summer.
 pub fn Air.drift_toward(edit self, summer: Summer, part: F64) {
   for cycle in shortest_cycle..=longest_cycle {
-    count = headcount(summer.emerged.filter(brood => brood.cycle == cycle))
+    count = count_of_cycle(summer.emerged, cycle)
     @swarms[cycle] = mix(@swarms[cycle], F64(count).sqrt() * 0.42, part)
   }
 

@@ -20,3 +20,14 @@ pub fn cohort_size(broods: [Brood], cycle: Int, laid: Int) -> Int {
     0
   })
 }
+
+pub fn count_of_cycle(broods: [Brood], cycle: Cycle) -> Int {
+  broods.sum(brood => if brood.cycle == cycle { Int(brood.count) } else { 0 })
+}
+
+// The cycles that are among these broods, each once, from the shortest.
+pub fn cycles_of(broods: [Brood]) -> List<Cycle> {
+  var cycles = broods.map(brood => brood.cycle).sorted()
+  cycles.dedup()
+  cycles
+}

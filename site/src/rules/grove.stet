@@ -21,6 +21,8 @@ pub type Grove {
 pub data Summer {
   // The flock that was waiting.
   birds: Flock,
+  // How many eggs there were twigs for.
+  room: Size,
   emerged: List<Brood>,
   // The same broods in the same order, less what the birds ate.
   survivors: List<Brood>,
@@ -65,8 +67,9 @@ pub fn Grove.pass_year(edit self) -> Summer {
   waiting = @broods.filter(brood => brood.due() != year)
   survivors = run_the_gauntlet(emerged, @birds)
   wood = if @wood is some(wood) and year < wood.falls() { some(wood) } else { none }
-  clutches = mating.lay_eggs(survivors, wood?.room(year) else 0, year)
-  summer = Summer { birds: @birds, emerged, survivors, clutches }
+  room: Size = wood?.room(year) else 0
+  clutches = mating.lay_eggs(survivors, room, year)
+  summer = Summer { birds: @birds, room, emerged, survivors, clutches }
 
   self = Grove {
     year,
