@@ -40,3 +40,33 @@ main {
   gap: 1rem;
   align-items: center;
 }
+
+.forest-side {
+  display: grid;
+  grid-template-columns: minmax(0, 1fr);
+  gap: 0.75rem;
+}
+
+/* Its height doesn't follow its words, so that the valley stays still under a drag. */
+.guide {
+  display: flex;
+  gap: 0.75rem;
+  align-items: center;
+  height: 4.6rem;
+  padding: 0 1rem;
+  border-radius: 14px;
+  background: var(--panel);
+}
+
+.guide > * {
+  margin: 0;
+}
+
+.guide > :first-child {
+  flex: 1;
+  max-width: none;
+}
+
+.lasting { color: var(--thriving) }
+.doomed { color: var(--alarm) }
+.meeting { color: var(--gold) }

@@ -1,5 +1,8 @@
 // How the page names and counts things.
+import ./rules/brood { Cycle }
 import ./rules/forest { Site }
+import ./rules/game { last_year }
+import ./rules/outlook { Collision, Fate, years_foreseen }
 
 const grove_names: List<Text> = [
   "Alder Hollow",
@@ -11,3 +14,39 @@ const grove_names: List<Text> = [
 ]
 
 pub fn grove_name(site: Site) -> Str { grove_names[site] }
+
+// Such as "750", "2.3k" or "40k".
+pub fn roughly(count: Int) -> Text {
+  if count < 1000 { return "{count}" }
+  tenths = (count + 50) / 100
+  if tenths < 100 and tenths % 10 != 0 {
+    "{tenths / 10}.{tenths % 10}k"
+  } else {
+    "{(count + 500) / 1000}k"
+  }
+}
+
+// Such as "3s, 4s and 7s".
+pub fn listed(cycles: [Cycle]) -> Text {
+  var names = cycles.map(cycle => "{cycle}s")
+  last = names.pop() else return ""
+  if names.is_empty() { last } else { "{names.join(", ")} and {last}" }
+}
+
+// A collision, as one of the broods in it sees it.
+pub fn meeting(collision: Collision, own: Cycle) -> Text {
+  others = listed(collision.cycles.filter(cycle => cycle != own))
+  young = if collision.hybrids.is_empty() { "" } else { ", making {listed(collision.hybrids)}" }
+  "Meets the {others} in year {collision.year}{young}."
+}
+
+pub fn fate(end: Fate, this_year: Int) -> Text {
+  match end {
+    :lasts if this_year + years_foreseen >= last_year => "Lasts to the end."
+    :lasts => "Lasts past year {this_year + years_foreseen}."
+    :eaten(year) | :fades(year) if not end.is_near(this_year) => "Lasts until year {year}."
+    :eaten(year) => "Eaten up in year {year}."
+    :no_twigs(year) => "Finds no twigs in year {year}."
+    :fades(year) => "Dies out in year {year}."
+  }
+}

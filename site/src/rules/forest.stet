@@ -103,3 +103,6 @@ pub fn Forest.plant(edit self, site: Site) {
 }
 
 pub fn Forest.is_silent(self) -> Bool { @groves.all(grove => grove.broods.is_empty()) }
+
+// The year in which the keeper is next given an acorn.
+pub fn Forest.next_acorn(self) -> Int { (@year / years_per_acorn + 1) * years_per_acorn }

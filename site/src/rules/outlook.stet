@@ -41,6 +41,14 @@ pub fn collisions(years: [Year]) -> List<Collision> {
 // How a brood's line ends. One that `fades` has survivors, but too few true-bred eggs for a twig.
 pub type Fate = lasts | eaten(year: Int) | no_twigs(year: Int) | fades(year: Int)
 
+// Whether the end is near enough to worry a keeper.
+pub fn Fate.is_near(self, this_year: Int) -> Bool {
+  match self {
+    :lasts => false
+    :eaten(year) | :no_twigs(year) | :fades(year) => year - this_year <= 30
+  }
+}
+
 // `meeting` is the first collision that the line is in.
 pub data Prospect { fate: Fate, meeting: Collision? }
 

@@ -1,6 +1,19 @@
-// The game that is being played.
-import ../rules/game { Game }
+// The game that is being played, and every way to change it.
+import ../rules/game { Deed, Game }
+import ../rules/outlook
+import ./hand
 
 pub var game = Game()
 
-pub fn pass_year() { @game.pass_year() }
+pub live forecast = outlook.forecast(@game.forest)
+
+pub fn pass_year() {
+  hand.put_back()
+  @game.pass_year()
+}
+
+// Returns false if the rules refuse it.
+pub fn perform(deed: Deed) -> ignorable Bool {
+  @game.perform(deed) catch _ { return false }
+  true
+}

@@ -19,3 +19,11 @@ pub fn color_in(tab: BrowserTab, canvas: Str, width: F64, x: F64, y: F64) -> Tes
 }
 
 pub fn rgb(color: TestColor) -> (Int, Int, Int) { (color.r, color.g, color.b) }
+
+// What each twig in a grove says, such as "5 40k".
+pub fn twigs_in(tab: BrowserTab, site: Int) -> List<Text> { tab.texts(css("#plot-{site} .twig")) }
+
+pub fn carry(tab: BrowserTab, cycle: Int, from: Str, to: Str) {
+  tab.click("Twig of {cycle}s in {from}")
+  tab.click("Hang it in {to}")
+}

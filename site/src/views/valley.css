@@ -26,10 +26,3 @@ canvas {
   grid-auto-columns: minmax(0, 1fr);
   grid-auto-flow: column;
 }
-
-h2 {
-  margin: 0;
-  padding-top: 0.6rem;
-  font-size: 0.95rem;
-  text-align: center;
-}

@@ -9,7 +9,7 @@ import ../paint/trees
 import ../paint/wildlife { Air }
 import ../rules/forest { Site }
 import ../state/keeper
-import ../words
+import ./plot { Plot }
 
 const narrow_screen = "(max-width: 640px)"
 
@@ -54,7 +54,7 @@ view Stretch(sites: List<Site>) {
       on.mount={await animate_wildlife(element, sites)}
     ></canvas>
     <div class="plots">
-      for site in sites { <h2>{words.grove_name(site)}</h2> }
+      for site in sites { <Plot site={site}/> }
     </div>
   </div>
 }

@@ -1,0 +1,27 @@
+// The twig that the keeper has picked up. It stays in its grove until it's hung in another, so
+// nothing is lost if the move is never finished.
+import ../rules/brood { Cycle }
+import ../rules/forest { Site }
+import ../rules/grove { Share }
+import ./keeper
+
+pub data Held { from: Site, cycle: Cycle }
+
+pub var held: Held? = none
+pub var share = Share.all
+
+pub fn pick_up(twig: Held) {
+  @held = twig
+  @share = :all
+}
+
+pub fn choose_share(chosen: Share) { @share = chosen }
+
+pub fn put_back() { @held = none }
+
+// The twig goes back if that grove can't take it.
+pub fn hang_in(to: Site) {
+  twig = @held else return
+  put_back()
+  keeper.perform(:carry(twig.from, to, twig.cycle, @share))
+}

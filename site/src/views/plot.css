@@ -1,0 +1,85 @@
+.plot {
+  position: relative;
+}
+
+.plot + .plot {
+  border-left: 1px solid rgb(255 240 210 / 0.07);
+}
+
+.heading {
+  display: flex;
+  flex-direction: column;
+  gap: 0.1rem;
+  align-items: center;
+  padding-top: 0.55rem;
+  text-align: center;
+  text-shadow: 0 1px 3px rgb(0 0 0 / 0.6);
+}
+
+.name {
+  font: 600 1.1rem var(--font-heading);
+}
+
+.birds {
+  display: flex;
+  gap: 0.25rem;
+  align-items: center;
+  color: #cfd9d6;
+  font-size: 0.85rem;
+}
+
+/* The twigs pile up from just above the ground. */
+.twigs {
+  position: absolute;
+  inset: auto 0 42%;
+  display: flex;
+  flex-wrap: wrap-reverse;
+  gap: 0.3rem;
+  justify-content: center;
+  pointer-events: none;
+}
+
+.plant {
+  margin: 0 0.3rem 1.6rem;
+  padding: 0.2rem 0.5rem;
+  border-radius: 1rem;
+  background: rgb(12 21 23 / 0.75);
+  font-size: 0.85rem;
+  text-align: center;
+  pointer-events: auto;
+}
+
+button.plant:hover {
+  background: var(--night);
+  color: var(--gold);
+}
+
+.landing {
+  position: absolute;
+  z-index: 3;
+  inset: 4px;
+  display: flex;
+  align-items: flex-end;
+  width: auto;
+  padding: 0.25rem;
+  border: 1.5px dashed rgb(255 240 200 / 0.55);
+  border-radius: 11px;
+}
+
+.landing:hover {
+  border-style: solid;
+  background: rgb(255 240 200 / 0.1);
+}
+
+.prospect {
+  display: grid;
+  flex: 1;
+  gap: 0.2rem;
+  padding: 0.45rem;
+  border-radius: 8px;
+  background: rgb(12 21 23 / 0.9);
+  font-size: 0.85rem;
+  line-height: 1.25;
+  text-align: center;
+  white-space: normal;
+}

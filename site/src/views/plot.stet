@@ -1,0 +1,67 @@
+// The labels and controls that lie over one grove in the picture of the valley.
+import icons { Icon }
+import ../rules/forest { Site }
+import ../rules/outlook { Prospect }
+import ../state/hand
+import ../state/keeper
+import ../words
+import ./twig { Twig }
+
+pub view Plot(site: Site) {
+  live grove = keeper.game.forest.groves[site]
+  live birds = keeper.game.this_year().summers[site].birds
+  live name = words.grove_name(site)
+  live prospect = prospect_for_held_twig(site)
+
+  <div id="plot-{site}" class="plot" role="group" tabindex="-1" aria-label={@name}>
+    <div class="heading">
+      <span class="name">{@name}</span>
+      <span class="birds"><Icon name={icons.bird}/>"{@birds.with_commas()} birds"</span>
+    </div>
+    <div class="twigs">
+      for eggs in @grove.twigs() key eggs.cycle { <Twig site={site} eggs={eggs}/> }
+      if @grove.wood is none and not keeper.game.is_over() { <PlantButton site={site}/> }
+    </div>
+    if @prospect is some(prospect) { <Landing site={site} prospect={prospect}/> }
+  </div>
+}
+
+fn prospect_for_held_twig(site: Site) -> Prospect? {
+  twig = try hand.held
+  outlook.prospect_if_carried(keeper.game.forest, twig.from, site, twig.cycle, hand.share)
+}
+
+view PlantButton(site: Site) {
+  if keeper.game.forest.acorns == 0 {
+    <p class="plant">"Acorn due in year {keeper.game.forest.next_acorn()}"</p>
+  } else {
+    <button
+      class="plant small"
+      aria-label="Plant a wood in {words.grove_name(site)}"
+      on.click={keeper.perform(:plant(site))}
+    >
+      <Icon name={icons.sprout}/>
+      "Plant a wood"
+    </button>
+  }
+}
+
+// Where the twig in hand can be hung, and what would come of that.
+view Landing(site: Site, prospect: Prospect) {
+  <button
+    class="plain landing"
+    aria-label="Hang it in {words.grove_name(site)}"
+    aria-describedby="prospect-{site}"
+    on.click={hand.hang_in(site)}
+  >
+    <span id="prospect-{site}" class="prospect">
+      <b>"Hang it here"</b>
+      if prospect.meeting is some(meeting) and hand.held is some(twig) {
+        <span class="meeting">{words.meeting(meeting, twig.cycle)}</span>
+      }
+      <span class={if prospect.fate.is_near(keeper.game.year()) { "doomed" } else { "lasting" }}>
+        {words.fate(prospect.fate, keeper.game.year())}
+      </span>
+    </span>
+  </button>
+}

@@ -1,0 +1,86 @@
+// A twig of this year's eggs. It can be dragged to another grove, or pressed to pick it up.
+import icons { Icon }
+import page
+import ../paint/colors { color_of }
+import ../rules/brood { Brood }
+import ../rules/forest { Site, grove_count }
+import ../state/hand { Held }
+import ../words
+
+// A press that wanders less than this many pixels is a click.
+const drag_threshold = 6.0
+
+data Press { pointer: Int, x: F64, y: F64 }
+
+pub view Twig(site: Site, eggs: Brood) {
+  var press: Press? = none
+  var dragged_by: (F64, F64)? = none
+
+  // The browser ends a drag with a click, which mustn't pick the twig up again.
+  var ignores_click = false
+
+  live this_twig = Held { from: site, cycle: eggs.cycle }
+  live is_held = hand.held == @this_twig
+  live offset = if @is_held { @dragged_by } else { none }
+
+  fn begin(event: PointerEvent) {
+    if event.button != 0 { return }
+    @press = Press { pointer: event.id, x: event.client_x, y: event.client_y }
+    @ignores_click = false
+  }
+
+  fn follow(event: PointerEvent) {
+    start = @press else return
+    if event.id != start.pointer { return }
+    (dx, dy) = (event.client_x - start.x, event.client_y - start.y)
+    if @dragged_by is none {
+      if dx.hypot(dy) < drag_threshold { return }
+      if not @is_held { hand.pick_up(@this_twig) }
+    }
+
+    @dragged_by = (dx, dy)
+  }
+
+  fn let_go(over: Site?) {
+    @press = none
+    if @dragged_by.take() is none { return }
+    @ignores_click = true
+    if not @is_held { return }
+    if over is some(to) { hand.hang_in(to) } else { hand.put_back() }
+  }
+
+  fn toggle(event: PointerEvent) {
+    is_from_keyboard = event.click_count == 0
+    if @ignores_click and not is_from_keyboard { return }
+    if @is_held { hand.put_back() } else { hand.pick_up(@this_twig) }
+  }
+
+  <button
+    class="plain twig"
+    class.dragged={@offset is not none}
+    style.background-color={color_of(eggs.cycle)}
+    style.translate="{@offset?.0 else 0.0}px {@offset?.1 else 0.0}px"
+    aria-label="Twig of {eggs.cycle}s in {words.grove_name(site)}"
+    aria-pressed={@is_held}
+    on.pointerdown={begin(event)}
+    on.pointermove={follow(event)}
+    on.pointerup={let_go(site_under(event))}
+    on.pointercancel={let_go(none)}
+    on.click={toggle(event)}
+  >
+    <Icon name={icons.leaf}/>
+    <b>"{eggs.cycle}"</b>
+    " "
+    <small>{words.roughly(eggs.count)}</small>
+  </button>
+}
+
+fn site_under(event: PointerEvent) -> Site? {
+  for site in 0..grove_count {
+    box = page.rect("#plot-{site}") else continue
+    (x, y) = (event.client_x - box.x, event.client_y - box.y)
+    if 0.0 <= x < box.width and 0.0 <= y < box.height { return site }
+  }
+
+  none
+}

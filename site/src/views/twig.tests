@@ -1,0 +1,89 @@
+import test_tabs { BrowserTab, css }
+import ./helpers { carry, open_game, pass_years, twigs_in }
+
+with test_tabs
+
+const fives = "Twig of 5s in Beech Hill"
+
+fn drag_fives_over(tab: BrowserTab, target: Str) {
+  tab.hover(fives)
+  tab.pointer_down()
+  tab.point_at(css(target), 40.0, 20.0)
+}
+
+fn is_empty_handed(tab: BrowserTab) -> Bool { tab.count(css(".landing")) == 0 }
+
+test "a twig is picked up, shows what each wood would make of it, and is hung in one" {
+  tab = open_game()
+  tab.click(fives)
+  expect tab.has_text(css(".carrying"), "Carrying 40,000 eggs of the 5s from Beech Hill.")
+  expect tab.count(css(".landing")) == 3
+
+  // At home they last until year 61, and a fresh flock is one feast behind.
+  expect tab.texts(css("#plot-2 .lasting")) == ["Lasts until year 66."]
+  expect tab.texts(css("#plot-0 .doomed")) == ["Eaten up in year 16."]
+  expect tab.texts(css("#plot-4 .meeting")) == ["Meets the 4s in year 21, making 9s."]
+  tab.click("Hang it in Chestnut Dell")
+  expect twigs_in(tab, 1).is_empty() and twigs_in(tab, 2) == ["5 40k"]
+  expect is_empty_handed(tab)
+}
+
+test "half of a twig can be dragged, and the rest stays put" {
+  tab = open_game()
+  tab.click(fives)
+  tab.click("Half")
+  expect tab.has_text(css(".carrying"), "Carrying 20,000 eggs")
+  drag_fives_over(tab, "#plot-4")
+  tab.pointer_up()
+  expect twigs_in(tab, 1) == ["5 20k"] and twigs_in(tab, 4) == ["4 32k", "5 20k"]
+  expect is_empty_handed(tab)
+}
+
+test "a twig that is dropped anywhere but in another wood goes back" {
+  target = each("#plot-1", "#plot-3", "h1")
+  tab = open_game()
+  drag_fives_over(tab, target)
+  expect not is_empty_handed(tab)
+  tab.pointer_up()
+  expect twigs_in(tab, 1) == ["5 40k"] and is_empty_handed(tab)
+}
+
+test "Escape calls off a drag" {
+  tab = open_game()
+  drag_fives_over(tab, "#plot-2")
+  tab.press("escape")
+  tab.point_at(css("#plot-2"), 60.0, 60.0)
+  tab.pointer_up()
+  expect twigs_in(tab, 1) == ["5 40k"] and is_empty_handed(tab)
+}
+
+test "an interrupted touch moves nothing" {
+  tab = open_game()
+  tab.finger_down(fives, 10.0, 10.0)
+  tab.finger_move(css("#plot-2"), 60.0, 200.0)
+  expect not is_empty_handed(tab)
+  tab.cancel_touch()
+  expect twigs_in(tab, 1) == ["5 40k"] and is_empty_handed(tab)
+}
+
+test "a twig can't be held into the next year" {
+  tab = open_game()
+  tab.click(fives)
+  pass_years(tab, 1)
+  expect is_empty_handed(tab) and twigs_in(tab, 1).is_empty()
+}
+
+test "a twig can be carried with the keyboard" {
+  tab = open_game()
+  tab.press_in(fives, "enter")
+  tab.press_in("Hang it in Chestnut Dell", "enter")
+  expect twigs_in(tab, 2) == ["5 40k"]
+}
+
+test "planting spends acorns, and a new wood takes twigs" {
+  tab = open_game()
+  tab.click("Plant a wood in Far Oaks")
+  expect tab.texts(css(".acorns")) == ["1 acorn"]
+  carry(tab, 5, "Beech Hill", "Far Oaks")
+  expect twigs_in(tab, 5) == ["5 40k"]
+}
