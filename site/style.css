@@ -34,13 +34,6 @@ main {
   padding: 0.75rem 1.25rem 1.5rem;
 }
 
-.masthead {
-  display: flex;
-  grid-column: 1 / -1;
-  gap: 1rem;
-  align-items: center;
-}
-
 .forest-side {
   display: grid;
   grid-template-columns: minmax(0, 1fr);
@@ -58,13 +51,19 @@ main {
   background: var(--panel);
 }
 
-.guide > * {
+.guide.urgent {
+  box-shadow: inset 0 0 0 1px rgb(240 192 104 / 0.55);
+}
+
+.guide > *,
+.guide p {
+  max-width: none;
   margin: 0;
+  line-height: 1.35;
 }
 
 .guide > :first-child {
   flex: 1;
-  max-width: none;
 }
 
 .lasting { color: var(--thriving) }

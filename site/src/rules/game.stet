@@ -18,6 +18,8 @@ pub Journal is Json
 // Each grove's summer in one year.
 pub data Year { number: Int, summers: List<Summer> }
 
+pub fn Year.has_emergence(self) -> Bool { @summers.any(summer => not summer.emerged.is_empty()) }
+
 pub type Game {
   pub readonly forest: Forest,
   pub readonly history: List<Year>,

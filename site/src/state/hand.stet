@@ -3,6 +3,7 @@
 import ../rules/brood { Cycle }
 import ../rules/forest { Site }
 import ../rules/grove { Share }
+import ./clock
 import ./keeper
 
 pub data Held { from: Site, cycle: Cycle }
@@ -11,6 +12,7 @@ pub var held: Held? = none
 pub var share = Share.all
 
 pub fn pick_up(twig: Held) {
+  clock.pause()
   @held = twig
   @share = :all
 }

@@ -27,3 +27,7 @@ pub fn carry(tab: BrowserTab, cycle: Int, from: Str, to: Str) {
   tab.click("Twig of {cycle}s in {from}")
   tab.click("Hang it in {to}")
 }
+
+pub fn year_of(tab: BrowserTab) -> Int {
+  tab.texts(css(".year b"))[0].to_int() else panic("the year isn't a number")
+}

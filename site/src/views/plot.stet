@@ -2,6 +2,7 @@
 import icons { Icon }
 import ../rules/forest { Site }
 import ../rules/outlook { Prospect }
+import ../state/clock
 import ../state/hand
 import ../state/keeper
 import ../words
@@ -13,13 +14,18 @@ pub view Plot(site: Site) {
   live name = words.grove_name(site)
   live prospect = prospect_for_held_twig(site)
 
+  // At any faster pace they would only flicker.
+  live shows_twigs = not clock.is_running or clock.speed == :slow
+
   <div id="plot-{site}" class="plot" role="group" tabindex="-1" aria-label={@name}>
     <div class="heading">
       <span class="name">{@name}</span>
       <span class="birds"><Icon name={icons.bird}/>"{@birds.with_commas()} birds"</span>
     </div>
     <div class="twigs">
-      for eggs in @grove.twigs() key eggs.cycle { <Twig site={site} eggs={eggs}/> }
+      if @shows_twigs {
+        for eggs in @grove.twigs() key eggs.cycle { <Twig site={site} eggs={eggs}/> }
+      }
       if @grove.wood is none and not keeper.game.is_over() { <PlantButton site={site}/> }
     </div>
     if @prospect is some(prospect) { <Landing site={site} prospect={prospect}/> }

@@ -39,3 +39,21 @@
   z-index: 5;
   cursor: grabbing;
 }
+
+.in-the-news {
+  outline: 2px solid white;
+  outline-offset: 2px;
+}
+
+@media (prefers-reduced-motion: no-preference) {
+  .in-the-news {
+    animation: beckon 1.4s ease-out infinite;
+  }
+}
+
+@keyframes beckon {
+  to {
+    outline-color: transparent;
+    outline-offset: 9px;
+  }
+}

@@ -5,6 +5,7 @@ import ../paint/colors { color_of }
 import ../rules/brood { Brood }
 import ../rules/forest { Site, grove_count }
 import ../state/hand { Held }
+import ../state/keeper
 import ../words
 
 // A press that wanders less than this many pixels is a click.
@@ -21,6 +22,7 @@ pub view Twig(site: Site, eggs: Brood) {
 
   live this_twig = Held { from: site, cycle: eggs.cycle }
   live is_held = hand.held == @this_twig
+  live is_in_the_news = keeper.news.newborn.has(eggs.cycle) or keeper.news.failing.has(eggs.cycle)
   live offset = if @is_held { @dragged_by } else { none }
 
   fn begin(event: PointerEvent) {
@@ -57,6 +59,7 @@ pub view Twig(site: Site, eggs: Brood) {
 
   <button
     class="plain twig"
+    class.in-the-news={@is_in_the_news and hand.held is none}
     class.dragged={@offset is not none}
     style.background-color={color_of(eggs.cycle)}
     style.translate="{@offset?.0 else 0.0}px {@offset?.1 else 0.0}px"

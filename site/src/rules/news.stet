@@ -1,0 +1,68 @@
+// What a keeper would be sorry to have let a year go by without seeing.
+import ./brood { Cycle, count_of_cycle }
+import ./forest { Site, grove_count }
+import ./game { Game, Year, last_year }
+import ./mating { every_cycle }
+
+// Fewer eggs than this would hardly outnumber the appetite of the smallest flock.
+const worth_saving = 1500
+
+pub data News {
+  // Hybrids of a cycle that the forest is otherwise without, still hanging where they were laid.
+  newborn: List<Cycle> = [],
+  // Cycles that won't lay a clutch worth saving again, if their twigs are left where they are.
+  failing: List<Cycle> = [],
+  // Woods that fell this year, and haven't been replanted.
+  fallen: List<Site> = [],
+}
+
+pub fn News.is_empty(self) -> Bool { self == News {} }
+
+pub fn news_of(game: Game, forecast: [Year]) -> News {
+  if game.is_over() { return News {} }
+  var fallen = List<Site>()
+  for site in 0..grove_count {
+    if has_just_fallen(game, site) { fallen.push(site) }
+  }
+
+  laid = every_cycle().filter(cycle => eggs_of(game.this_year(), cycle) >= worth_saving)
+  News {
+    newborn: laid.filter(cycle => is_newborn(game, cycle)),
+    failing: laid.filter(cycle => is_failing(game.this_year(), forecast, cycle)),
+    fallen,
+  }
+}
+
+fn eggs_of(year: Year, cycle: Cycle) -> Int {
+  year.summers.sum(summer => count_of_cycle(summer.clutches, cycle))
+}
+
+fn came_up(year: Year, cycle: Cycle) -> Bool {
+  year.summers.any(summer => count_of_cycle(summer.emerged, cycle) > 0)
+}
+
+fn is_newborn(game: Game, cycle: Cycle) -> Bool {
+  if came_up(game.this_year(), cycle) { return false }
+  for site, grove in game.forest.groves {
+    if count_of_cycle(grove.broods, cycle)
+        != count_of_cycle(game.this_year().summers[site].clutches, cycle) {
+      return false
+    }
+  }
+
+  true
+}
+
+// Every brood of a cycle comes up within that many years, so there's no need to look further.
+fn is_failing(now: Year, forecast: [Year], cycle: Cycle) -> Bool {
+  came_up(now, cycle)
+    and now.number + cycle <= last_year
+    and forecast.first_items(cycle).all(year => eggs_of(year, cycle) < worth_saving)
+}
+
+fn has_just_fallen(game: Game, site: Site) -> Bool {
+  year = game.year()
+  year > 1
+    and game.forest.groves[site].wood is none
+    and game.history[year - 2].summers[site].room > 0
+}
