@@ -34,10 +34,35 @@ main {
   padding: 0.75rem 1.25rem 1.5rem;
 }
 
-.forest-side {
+.forest-side,
+.calendar-side {
   display: grid;
   grid-template-columns: minmax(0, 1fr);
   gap: 0.75rem;
+}
+
+.panel {
+  margin: 0;
+  padding: 0.75rem 1rem;
+  border-radius: 14px;
+  background: var(--panel);
+}
+
+.panel > header {
+  display: flex;
+  flex-wrap: wrap;
+  gap: 0.25rem 0.75rem;
+  align-items: center;
+  justify-content: space-between;
+}
+
+.panel > header > * {
+  margin: 0;
+}
+
+.panel h2 {
+  font-size: 1.25rem;
+  font-weight: 500;
 }
 
 /* Its height doesn't follow its words, so that the valley stays still under a drag. */

@@ -1,4 +1,5 @@
 import ./state/hand
+import ./views/calendar { Calendar }
 import ./views/guide { Guide }
 import ./views/masthead { Masthead }
 import ./views/valley { Valley }
@@ -9,6 +10,9 @@ view Page() {
     <div class="forest-side">
       <Guide/>
       <Valley/>
+    </div>
+    <div class="calendar-side">
+      <Calendar/>
     </div>
   </main>
 }

@@ -6,16 +6,21 @@ import ./hand
 
 pub var game = Game()
 
+// This goes up at every change, which is cheaper for a picture to watch than the game itself.
+pub var revision = 0
+
 pub live forecast = outlook.forecast(@game.forest)
 pub live news = news_of(@game, @forecast)
 
 pub fn pass_year() {
   hand.put_back()
   @game.pass_year()
+  @revision += 1
 }
 
 // Returns false if the rules refuse it.
 pub fn perform(deed: Deed) -> ignorable Bool {
   @game.perform(deed) catch _ { return false }
+  @revision += 1
   true
 }

@@ -62,18 +62,18 @@ view Stretch(sites: List<Site>) {
 fn keep_scenery_painted(canvas: HTMLCanvasElement, sites: List<Site>) {
   pen = canvas.get_context("2d") else return
   loop {
-    forest = copy keeper.game.forest
+    painted = keeper.revision
     stage.begin(pen, sites[0])
     landscape.paint_distance(pen)
     landscape.paint_soil(pen)
     for site in sites {
-      trees.paint_roots(pen, site, forest.groves[site])
-      trees.paint_wood(pen, site, forest.groves[site])
+      trees.paint_roots(pen, site, keeper.game.forest.groves[site])
+      trees.paint_wood(pen, site, keeper.game.forest.groves[site])
     }
 
     landscape.paint_grass(pen)
     burrows.paint_depth_marks(pen, sites[sites.size - 1])
-    await until keeper.game.forest != forest
+    await until keeper.revision != painted
   }
 }
 

@@ -1,0 +1,137 @@
+// The spiral calendar. A year in which cicadas come up is a bead, with a slice for each cycle.
+import browser
+import math { tau }
+import ../rules/brood { Cycle, cycles_of, headcount }
+import ../rules/game { Year }
+import ./brush { Pen, disc, label, line, mix, ring }
+import ./colors { color_of, dark_ink, pale_ink }
+import ./spiral { Spiral, center, inner_radius, size }
+
+pub const density = 2.0
+const gold = "#f0c068"
+
+// `marked` is the year that is pointed at, and every cycle but `featured` is dimmed.
+pub data Emphasis { marked: Int?, featured: Cycle? }
+
+pub fn paint(pen: Pen, spiral: Spiral, history: [Year], forecast: [Year], emphasis: Emphasis) {
+  pen.set_transform(density, 0, 0, density, 0, 0)
+  pen.clear_rect(0, 0, size, size)
+  paint_track(pen, spiral, spiral.first, spiral.now, "rgb(240 192 104 / 0.4)")
+  paint_track(pen, spiral, spiral.now, spiral.first + spiral.span, "rgb(169 181 172 / 0.18)")
+  paint_hand(pen, spiral, history.size)
+  for year in history {
+    paint_year(pen, spiral, year, emphasis.featured, is_past: true)
+  }
+
+  for year in forecast {
+    paint_year(pen, spiral, year, emphasis.featured, is_past: false)
+  }
+
+  paint_milestones(pen, spiral)
+  paint_marker(pen, spiral, spiral.now, pale_ink)
+  if emphasis.marked is some(year) and spiral.first_year() <= year <= spiral.final_year() {
+    paint_marker(pen, spiral, F64(year), "#8fe3ff")
+  }
+}
+
+fn paint_track(pen: Pen, spiral: Spiral, from: F64, to: F64, color: Str) {
+  steps = ((to - from) / spiral.years_a_turn * 90.0).ceil().to_int_clamped(1, 9000)
+  pen.stroke_style = color
+  pen.line_width = 1.2
+  pen.begin_path()
+  for step in 0..=steps {
+    (x, y) = spiral.point_of(mix(from, to, F64(step) / F64(steps)))
+    pen.line_to(x, y)
+  }
+
+  pen.stroke()
+}
+
+fn paint_hand(pen: Pen, spiral: Spiral, year: Int) {
+  (x, y) = spiral.point_of(spiral.now)
+  pen.stroke_style = "rgb(241 233 214 / 0.55)"
+  pen.line_width = 1.2
+  line(pen, center, center, x, y)
+  pen.fill_style = "#0c1517"
+  disc(pen, center, center, inner_radius - 20.0)
+  ring(pen, center, center, inner_radius - 20.0)
+  pen.fill_style = pale_ink
+  pen.font = "26px Palatino, 'Liberation Serif', serif"
+  label(pen, "{year}", center, center + 2.0)
+}
+
+fn paint_year(pen: Pen, spiral: Spiral, year: Year, featured: Cycle?, is_past: Bool = true) {
+  if not (spiral.first_year() <= year.number <= spiral.final_year()) { return }
+  (x, y) = spiral.point_of(F64(year.number))
+  room = spiral.room_at(F64(year.number))
+  swarms = year.summers.flat_map(summer => summer.emerged)
+  if swarms.is_empty() {
+    pen.fill_style = "rgb(169 181 172 / 0.4)"
+    return disc(pen, x, y, min(room * 0.2, 1.5))
+  }
+
+  radius = room * mix(0.45, 0.84, min(F64(headcount(swarms)) / 40_000.0, 1.0).sqrt())
+  cycles = cycles_of(swarms)
+  is_featured = featured is none or cycles.any(cycle => cycle == featured)
+  pen.fill_style = "#131f21"
+  disc(pen, x, y, radius)
+  for at, cycle in cycles {
+    strength = if featured is none or featured == cycle { 1.0 } else { 0.16 }
+    pen.global_alpha = strength * if is_past { 1.0 } else { 0.55 }
+    pen.fill_style = color_of(cycle)
+    paint_slice(pen, x, y, radius, at, cycles.size)
+  }
+
+  pen.global_alpha = if is_featured { 1.0 } else { 0.25 }
+  if cycles is [only] and radius > 6.5 {
+    pen.fill_style = if is_past { dark_ink } else { pale_ink }
+    pen.font = "bold 11px system-ui, sans-serif"
+    label(pen, "{only}", x, y + 0.5)
+  }
+
+  if year.summers.any(summer => summer.is_collision()) {
+    pen.stroke_style = gold
+    pen.line_width = 0.6 + room * 0.12
+    ring(pen, x, y, radius + 0.6 + room * 0.16)
+  }
+
+  pen.global_alpha = 1
+}
+
+fn paint_slice(pen: Pen, x: F64, y: F64, radius: F64, at: Int, of: Int) {
+  start = tau * (F64(at) / F64(of) - 0.25)
+  pen.begin_path()
+  pen.move_to(x, y)
+  pen.arc(x, y, radius, start, start + tau / F64(of))
+  pen.fill()
+}
+
+// Numbers every tenth year, or every hundredth if the turns are close together.
+fn paint_milestones(pen: Pen, spiral: Spiral) {
+  interval = if spiral.span < 300.0 { 10 } else { 100 }
+  pen.font = "italic 11px Palatino, 'Liberation Serif', serif"
+  pen.fill_style = "#c5cfc6"
+  pen.stroke_style = "#131f21"
+  pen.line_width = 3
+  pen.text_align = :center
+  pen.text_baseline = :middle
+  for year in spiral.first_year()..=spiral.final_year() {
+    if year % interval != 0 { continue }
+    (x, y) = spiral.point_of(F64(year), outward: -spiral.pitch() / 2.0)
+    pen.stroke_text("{year}", x, y)
+    pen.fill_text("{year}", x, y)
+  }
+}
+
+// Four ticks, like a gunsight, so that it can't be taken for a collision's ring.
+fn paint_marker(pen: Pen, spiral: Spiral, year: F64, color: Str) {
+  (x, y) = spiral.point_of(year)
+  gap = spiral.room_at(year) + 1.0
+  pen.stroke_style = color
+  pen.line_width = 2
+  for corner in 0..4 {
+    angle = spiral.angle_of(year) + tau * (F64(corner) + 0.5) / 4.0
+    (dx, dy) = (angle.cos(), angle.sin())
+    line(pen, x + gap * dx, y + gap * dy, x + (gap + 5.0) * dx, y + (gap + 5.0) * dy)
+  }
+}

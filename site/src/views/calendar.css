@@ -1,0 +1,6 @@
+.spiral {
+  display: block;
+  width: 100%;
+  height: auto;
+  cursor: crosshair;
+}

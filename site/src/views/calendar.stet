@@ -1,0 +1,52 @@
+// The spiral calendar and its controls.
+import browser
+import ../paint/calendar as picture { Emphasis }
+import ../paint/motion { Motion }
+import ../paint/spiral { Reach, Spiral }
+import ../state/almanac
+import ../state/keeper
+
+// The spiral as it's drawn now, which may be on its way to `goal`.
+var drawn = Spiral(keeper.game.year(), almanac.reach, none)
+live goal = Spiral(keeper.game.year(), almanac.reach, almanac.wound_to)
+live emphasis = Emphasis { marked: none, featured: almanac.wound_to }
+
+pub view Calendar() {
+  <section class="panel" aria-label="Calendar">
+    <header>
+      <h2>"The long calendar"</h2>
+      <div class="segmented" role="group" aria-label="Years shown">
+        for reach in Reach.all {
+          <button
+            class="small"
+            aria-pressed={almanac.reach == reach}
+            on.click={almanac.choose_reach(reach)}
+          >
+            {reach.label}
+          </button>
+        }
+      </div>
+    </header>
+    <canvas
+      class="spiral"
+      width={spiral.size * picture.density}
+      height={spiral.size * picture.density}
+      role="img"
+      aria-label="A spiral of the years {@goal.first_year()} to {@goal.final_year()}"
+      on.mount={await keep_painted(element)}
+    ></canvas>
+  </section>
+}
+
+fn keep_painted(canvas: HTMLCanvasElement) {
+  pen = canvas.get_context("2d") else return
+  var motion = Motion(), painted: (Spiral, Emphasis, Int)? = none
+  loop {
+    motion.tick(await Window.next_frame())
+    @drawn.glide_toward(@goal, motion.part(6.0))
+    wanted = (@drawn, @emphasis, keeper.revision)
+    if painted == wanted { continue }
+    picture.paint(pen, @drawn, keeper.game.history, keeper.forecast, @emphasis)
+    painted = wanted
+  }
+}
