@@ -61,8 +61,37 @@ main {
 }
 
 .panel h2 {
-  font-size: 1.25rem;
-  font-weight: 500;
+  font: 500 1.25rem var(--font-heading);
+}
+
+.panel p {
+  margin: 0.4rem 0 0;
+}
+
+.rows {
+  margin: 0.3rem 0 0;
+  padding: 0;
+  list-style: none;
+}
+
+.rows > li {
+  display: flex;
+  gap: 0.6rem;
+  align-items: center;
+  margin: 0;
+  padding: 0.3rem 0;
+}
+
+.rows > li + li {
+  border-top: 1px solid var(--rule);
+}
+
+.rows .place {
+  flex: 0 0 7rem;
+}
+
+.rows .what {
+  flex: 1;
 }
 
 /* Its height doesn't follow its words, so that the valley stays still under a drag. */

@@ -1,5 +1,6 @@
 import ./state/hand
 import ./views/calendar { Calendar }
+import ./views/foresight { Foresight }
 import ./views/guide { Guide }
 import ./views/masthead { Masthead }
 import ./views/valley { Valley }
@@ -13,6 +14,7 @@ view Page() {
     </div>
     <div class="calendar-side">
       <Calendar/>
+      <Foresight/>
     </div>
   </main>
 }

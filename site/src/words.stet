@@ -50,3 +50,9 @@ pub fn fate(end: Fate, this_year: Int) -> Text {
     :fades(year) => "Dies out in year {year}."
   }
 }
+
+pub fn distance(years_ahead: Int) -> Text {
+  if years_ahead == 0 { return "this year" }
+  span = years_ahead.abs().with_noun("year", "years")
+  if years_ahead > 0 { "in {span}" } else { "{span} ago" }
+}

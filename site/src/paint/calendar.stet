@@ -8,7 +8,7 @@ import ./colors { color_of, dark_ink, pale_ink }
 import ./spiral { Spiral, center, inner_radius, size }
 
 pub const density = 2.0
-const gold = "#f0c068"
+const paper = "#131f21"
 
 // `marked` is the year that is pointed at, and every cycle but `featured` is dimmed.
 pub data Emphasis { marked: Int?, featured: Cycle? }
@@ -19,16 +19,14 @@ pub fn paint(pen: Pen, spiral: Spiral, history: [Year], forecast: [Year], emphas
   paint_track(pen, spiral, spiral.first, spiral.now, "rgb(240 192 104 / 0.4)")
   paint_track(pen, spiral, spiral.now, spiral.first + spiral.span, "rgb(169 181 172 / 0.18)")
   paint_hand(pen, spiral, history.size)
-  for year in history {
-    paint_year(pen, spiral, year, emphasis.featured, is_past: true)
-  }
-
-  for year in forecast {
-    paint_year(pen, spiral, year, emphasis.featured, is_past: false)
+  for years in [history, forecast] {
+    for year in years {
+      paint_year(pen, spiral, year, emphasis.featured, year.number <= history.size)
+    }
   }
 
   paint_milestones(pen, spiral)
-  paint_marker(pen, spiral, spiral.now, pale_ink)
+  paint_marker(pen, spiral, spiral.now, "#f0c068")
   if emphasis.marked is some(year) and spiral.first_year() <= year <= spiral.final_year() {
     paint_marker(pen, spiral, F64(year), "#8fe3ff")
   }
@@ -60,7 +58,7 @@ fn paint_hand(pen: Pen, spiral: Spiral, year: Int) {
   label(pen, "{year}", center, center + 2.0)
 }
 
-fn paint_year(pen: Pen, spiral: Spiral, year: Year, featured: Cycle?, is_past: Bool = true) {
+fn paint_year(pen: Pen, spiral: Spiral, year: Year, featured: Cycle?, is_past: Bool) {
   if not (spiral.first_year() <= year.number <= spiral.final_year()) { return }
   (x, y) = spiral.point_of(F64(year.number))
   room = spiral.room_at(F64(year.number))
@@ -70,39 +68,46 @@ fn paint_year(pen: Pen, spiral: Spiral, year: Year, featured: Cycle?, is_past: B
     return disc(pen, x, y, min(room * 0.2, 1.5))
   }
 
-  radius = room * mix(0.45, 0.84, min(F64(headcount(swarms)) / 40_000.0, 1.0).sqrt())
+  radius = room * mix(0.5, 0.84, min(F64(headcount(swarms)) / 40_000.0, 1.0).sqrt())
   cycles = cycles_of(swarms)
   is_featured = featured is none or cycles.any(cycle => cycle == featured)
-  pen.fill_style = "#131f21"
-  disc(pen, x, y, radius)
-  for at, cycle in cycles {
-    strength = if featured is none or featured == cycle { 1.0 } else { 0.16 }
-    pen.global_alpha = strength * if is_past { 1.0 } else { 0.55 }
-    pen.fill_style = color_of(cycle)
-    paint_slice(pen, x, y, radius, at, cycles.size)
-  }
-
-  pen.global_alpha = if is_featured { 1.0 } else { 0.25 }
-  if cycles is [only] and radius > 6.5 {
-    pen.fill_style = if is_past { dark_ink } else { pale_ink }
-    pen.font = "bold 11px system-ui, sans-serif"
-    label(pen, "{only}", x, y + 0.5)
-  }
-
+  pen.save()
+  pen.translate(x, y)
+  pen.global_alpha = if is_featured { 1.0 } else { 0.2 }
+  paint_bead(pen, cycles, radius, is_past)
   if year.summers.any(summer => summer.is_collision()) {
-    pen.stroke_style = gold
+    pen.stroke_style = "white"
     pen.line_width = 0.6 + room * 0.12
-    ring(pen, x, y, radius + 0.6 + room * 0.16)
+    ring(pen, 0.0, 0.0, radius + 0.6 + room * 0.16)
   }
 
-  pen.global_alpha = 1
+  pen.restore()
 }
 
-fn paint_slice(pen: Pen, x: F64, y: F64, radius: F64, at: Int, of: Int) {
+// A year that is still to come is hollow.
+fn paint_bead(pen: Pen, cycles: [Cycle], radius: F64, is_past: Bool) {
+  for at, cycle in cycles {
+    pen.fill_style = color_of(cycle)
+    paint_slice(pen, radius, at, cycles.size)
+  }
+
+  if not is_past {
+    pen.fill_style = paper
+    disc(pen, 0.0, 0.0, radius * if cycles.size == 1 and radius > 6.5 { 0.82 } else { 0.6 })
+  }
+
+  if cycles is [only] and radius > 6.5 {
+    pen.fill_style = if is_past { dark_ink } else { color_of(only) }
+    pen.font = "bold 11px system-ui, sans-serif"
+    label(pen, "{only}", 0.0, 0.5)
+  }
+}
+
+fn paint_slice(pen: Pen, radius: F64, at: Int, of: Int) {
   start = tau * (F64(at) / F64(of) - 0.25)
   pen.begin_path()
-  pen.move_to(x, y)
-  pen.arc(x, y, radius, start, start + tau / F64(of))
+  pen.move_to(0, 0)
+  pen.arc(0, 0, radius, start, start + tau / F64(of))
   pen.fill()
 }
 
@@ -111,7 +116,7 @@ fn paint_milestones(pen: Pen, spiral: Spiral) {
   interval = if spiral.span < 300.0 { 10 } else { 100 }
   pen.font = "italic 11px Palatino, 'Liberation Serif', serif"
   pen.fill_style = "#c5cfc6"
-  pen.stroke_style = "#131f21"
+  pen.stroke_style = paper
   pen.line_width = 3
   pen.text_align = :center
   pen.text_baseline = :middle

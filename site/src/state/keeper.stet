@@ -1,5 +1,5 @@
 // The game that is being played, and every way to change it.
-import ../rules/game { Deed, Game }
+import ../rules/game { Deed, Game, Year }
 import ../rules/news { news_of }
 import ../rules/outlook
 import ./hand
@@ -23,4 +23,10 @@ pub fn perform(deed: Deed) -> ignorable Bool {
   @game.perform(deed) catch _ { return false }
   @revision += 1
   true
+}
+
+// A year that has passed or can be foreseen.
+pub fn known_year(number: Int) -> Year? {
+  if number <= @game.year() { return @game.history.get(number - 1) }
+  @forecast.get(number - @game.year() - 1)
 }

@@ -9,7 +9,7 @@ import ../state/keeper
 // The spiral as it's drawn now, which may be on its way to `goal`.
 var drawn = Spiral(keeper.game.year(), almanac.reach, none)
 live goal = Spiral(keeper.game.year(), almanac.reach, almanac.wound_to)
-live emphasis = Emphasis { marked: none, featured: almanac.wound_to }
+live emphasis = Emphasis { marked: almanac.marked, featured: almanac.wound_to }
 
 pub view Calendar() {
   <section class="panel" aria-label="Calendar">
@@ -32,10 +32,31 @@ pub view Calendar() {
       width={spiral.size * picture.density}
       height={spiral.size * picture.density}
       role="img"
-      aria-label="A spiral of the years {@goal.first_year()} to {@goal.final_year()}"
+      aria-label="A spiral of the years {@goal.first_year()} to {@goal.final_year()}. The arrow keys choose one."
+      tabindex="0"
       on.mount={await keep_painted(element)}
+      on.pointermove={if not event.touch { almanac.hover(year_under(event)) }}
+      on.pointerleave={almanac.hover(none)}
+      on.click={almanac.pin(year_under(event))}
+      on.keydown.left.prevent={move_pin(-1)}
+      on.keydown.right.prevent={move_pin(1)}
     ></canvas>
+    <ul class="legend">
+      <li><i class="past"></i>"came up"</li>
+      <li><i class="future"></i>"will come up"</li>
+      <li><i class="collision"></i>"collision in one grove"</li>
+    </ul>
   </section>
+}
+
+fn year_under(event: PointerEvent) -> Int? {
+  scale = spiral.size / event.width
+  @drawn.year_at(event.x * scale, event.y * scale)
+}
+
+fn move_pin(years: Int) {
+  from = almanac.pinned else keeper.game.year()
+  almanac.pin((from + years).clamp(@goal.first_year(), @goal.final_year()))
 }
 
 fn keep_painted(canvas: HTMLCanvasElement) {

@@ -1,6 +1,6 @@
 import math { tau }
-import test_tabs { BrowserTab, TestColor, wait }
-import ./helpers { carry, color_in, open_game, pass_years, rgb }
+import test_tabs { BrowserTab, TestColor, css, wait }
+import ./helpers { carry, color_in, open_game, pass_years, rgb, year_of }
 
 with test_tabs
 
@@ -26,7 +26,7 @@ test "a past year's bead has a slice for each cycle that came up" {
 
 // A full bead this far out has a radius of 11.7, and a collision's ring is 2.8 beyond that.
 fn is_ringed(tab: BrowserTab, year: Int) -> Bool {
-  rgb(color_beside(tab, year, 0.0, 14.5)) == (0xf0, 0xc0, 0x68)
+  rgb(color_beside(tab, year, 0.0, 14.5)) == (255, 255, 255)
 }
 
 test "a coming collision is ringed as soon as the keeper sets it up" {
@@ -36,4 +36,53 @@ test "a coming collision is ringed as soon as the keeper sets it up" {
   carry(tab, 5, "Beech Hill", "Elm Ridge")
   wait(1s)
   expect is_ringed(tab, 21)
+}
+
+fn point_at_year(tab: BrowserTab, year: Int) {
+  (x, y) = place_of(year)
+  scale = tab.bounding_box(css(".spiral")).width / 480.0
+  tab.point_at(css(".spiral"), x * scale, y * scale)
+}
+
+test "pointing at a year tells who comes up in it, and what the birds take" {
+  tab = open_game()
+  point_at_year(tab, 6)
+  expect tab.texts(css(".foresight h2")) == ["Year 6 in 5 years"]
+
+  // The 66 birds that year 1 left have thinned to 55, which eat 25 each.
+  expect tab.texts(css(".swarms li")) == ["Beech Hill 5 1,375 of 40,000 eaten"]
+  point_at_year(tab, 8)
+  expect tab.is_visible("A quiet summer, with nothing above ground.")
+  tab.hover(css("h1"))
+  expect tab.is_visible("Coming collisions")
+}
+
+test "a year that is clicked can be run to" {
+  tab = open_game()
+  point_at_year(tab, 5)
+  tab.pointer_down()
+  tab.pointer_up()
+  tab.click("Run to it")
+  wait(1s)
+  expect year_of(tab) == 5 and tab.is_visible("Coming collisions")
+}
+
+test "the arrow keys go from year to year, and stop at the first" {
+  tab = open_game()
+  pass_years(tab, 1)
+  tab.press_in(css(".spiral"), "right")
+  expect tab.texts(css(".foresight h2")) == ["Year 3 in 1 year"]
+  for _ in 0..4 { tab.press("left") }
+  expect tab.texts(css(".foresight h2")) == ["Year 1 1 year ago"]
+  expect tab.count(css(".swarms li")) == 3
+}
+
+test "the list of collisions follows the keeper's moves, and runs to one" {
+  tab = open_game()
+  carry(tab, 5, "Beech Hill", "Elm Ridge")
+  expect tab.texts(css(".collisions li"))
+    == ["Alder Hollow 3 + 4 → 7 Year 7", "Elm Ridge 4 + 5 → 9 Year 21"]
+  tab.click("Run to year 7, in Alder Hollow")
+  wait(1s)
+  expect year_of(tab) == 7
 }
