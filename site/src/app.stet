@@ -3,6 +3,7 @@ import ./views/calendar { Calendar }
 import ./views/foresight { Foresight }
 import ./views/guide { Guide }
 import ./views/masthead { Masthead }
+import ./views/notebook { Notebook }
 import ./views/valley { Valley }
 
 view Page() {
@@ -11,6 +12,7 @@ view Page() {
     <div class="forest-side">
       <Guide/>
       <Valley/>
+      <Notebook/>
     </div>
     <div class="calendar-side">
       <Calendar/>

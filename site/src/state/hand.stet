@@ -5,6 +5,7 @@ import ../rules/forest { Site }
 import ../rules/grove { Share }
 import ./clock
 import ./keeper
+import ./notebook
 
 pub data Held { from: Site, cycle: Cycle }
 
@@ -25,5 +26,5 @@ pub fn put_back() { @held = none }
 pub fn hang_in(to: Site) {
   twig = @held else return
   put_back()
-  keeper.perform(:carry(twig.from, to, twig.cycle, @share))
+  if keeper.perform(:carry(twig.from, to, twig.cycle, @share)) { notebook.open_grove(to) }
 }

@@ -6,14 +6,41 @@
   border-left: 1px solid rgb(255 240 210 / 0.07);
 }
 
+/* It covers the whole grove, so that a press anywhere opens the grove's notes. */
 .heading {
+  position: absolute;
+  inset: 0;
+  justify-content: start;
+  border-radius: 0;
   display: flex;
   flex-direction: column;
   gap: 0.1rem;
   align-items: center;
-  padding-top: 0.55rem;
+  padding: 0.55rem 0 0;
   text-align: center;
   text-shadow: 0 1px 3px rgb(0 0 0 / 0.6);
+}
+
+.heading:hover {
+  background: rgb(255 240 210 / 0.04);
+}
+
+.heading[aria-pressed="true"] {
+  background: linear-gradient(transparent 70%, rgb(240 192 104 / 0.12));
+  box-shadow: inset 0 -3px var(--gold);
+}
+
+.heading[aria-pressed="true"] .name {
+  color: var(--gold);
+}
+
+.heading:focus-visible {
+  outline-offset: -3px;
+}
+
+.falling {
+  color: var(--alarm);
+  font-size: 0.85rem;
 }
 
 .name {

@@ -5,12 +5,17 @@ import ../rules/outlook { Prospect }
 import ../state/clock
 import ../state/hand
 import ../state/keeper
+import ../state/notebook
 import ../words
 import ./twig { Twig }
+
+// A wood is labeled with the years that it has left once they are this few.
+const years_of_warning = 30
 
 pub view Plot(site: Site) {
   live grove = keeper.game.forest.groves[site]
   live birds = keeper.game.this_year().summers[site].birds
+  live years_left = @grove.wood.map(wood => wood.falls() - @grove.year)
   live name = words.grove_name(site)
   live prospect = prospect_for_held_twig(site)
 
@@ -18,10 +23,21 @@ pub view Plot(site: Site) {
   live shows_twigs = not clock.is_running or clock.speed == :slow
 
   <div id="plot-{site}" class="plot" role="group" tabindex="-1" aria-label={@name}>
-    <div class="heading">
+    <button
+      class="plain heading"
+      aria-label="Look at {@name}"
+      aria-describedby="birds-{site}"
+      aria-pressed={notebook.site == site}
+      on.click={notebook.open_grove(site)}
+    >
       <span class="name">{@name}</span>
-      <span class="birds"><Icon name={icons.bird}/>"{@birds.with_commas()} birds"</span>
-    </div>
+      <span id="birds-{site}" class="birds">
+        <Icon name={icons.bird}/>"{@birds.with_commas()} birds"
+      </span>
+      if @years_left is some(years) and years <= years_of_warning {
+        <span class="falling">"falls in {years.with_noun("year", "years")}"</span>
+      }
+    </button>
     <div class="twigs">
       if @shows_twigs {
         for eggs in @grove.twigs() key eggs.cycle { <Twig site={site} eggs={eggs}/> }
