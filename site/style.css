@@ -123,3 +123,17 @@ main {
 .lasting { color: var(--thriving) }
 .doomed { color: var(--alarm) }
 .meeting { color: var(--gold) }
+
+.notebook {
+  min-height: 12rem;
+  padding-top: 0.25rem;
+}
+
+.notebook [role="tab"] {
+  font: 500 1.15rem var(--font-heading);
+}
+
+.notebook [role="tabpanel"] {
+  margin: 0;
+  padding: 0.35rem 0 0;
+}

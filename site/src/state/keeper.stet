@@ -1,5 +1,6 @@
 // The game that is being played, and every way to change it.
 import ../rules/game { Deed, Game, Year }
+import ../rules/ledger { ledger_of }
 import ../rules/news { news_of }
 import ../rules/outlook
 import ./hand
@@ -10,6 +11,7 @@ pub var game = Game()
 pub var revision = 0
 
 pub live forecast = outlook.forecast(@game.forest)
+pub live ledger = ledger_of(@game)
 pub live news = news_of(@game, @forecast)
 
 pub fn pass_year() {

@@ -5,6 +5,7 @@ import ../paint/motion { Motion }
 import ../paint/spiral { Reach, Spiral }
 import ../state/almanac
 import ../state/keeper
+import ./cycles { Winders }
 
 // The spiral as it's drawn now, which may be on its way to `goal`.
 var drawn = Spiral(keeper.game.year(), almanac.reach, none)
@@ -46,6 +47,7 @@ pub view Calendar() {
       <li><i class="future"></i>"will come up"</li>
       <li><i class="collision"></i>"collision in one grove"</li>
     </ul>
+    <Winders/>
   </section>
 }
 

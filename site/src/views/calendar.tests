@@ -86,3 +86,20 @@ test "the list of collisions follows the keeper's moves, and runs to one" {
   wait(1s)
   expect year_of(tab) == 7
 }
+
+test "winding to a cycle changes the length of a turn, and dims the other cycles" {
+  tab = open_game()
+  tab.click("Wind to the 3s")
+  wait(3s)
+
+  // With 21 years to a turn, year 22 lies straight beyond year 1, where year 21 was.
+  point_at_year(tab, 21)
+  expect tab.texts(css(".foresight h2")) == ["Year 22 in 21 years"]
+  tab.click("Wind to the 3s")
+  pass_years(tab, 2)
+  wait(3s)
+  expect color_beside(tab, 3, 5.5, 0.0).a == 255
+  tab.click("Wind to the 5s")
+  wait(1s)
+  expect color_beside(tab, 3, 5.5, 0.0).a < 128
+}

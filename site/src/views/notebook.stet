@@ -1,11 +1,31 @@
 // The keeper's notebook, under the valley.
-import ../state/notebook as book
+import widgets/tabs
+import ../state/notebook as book { Leaf }
 import ../words
+import ./cycles { CycleTable }
 import ./grove_notes { GroveNotes }
 
 pub view Notebook() {
   <section class="panel notebook" aria-label="Notebook">
-    <h2>{words.grove_name(book.site)}</h2>
-    <GroveNotes site={book.site}/>
+    <tabs.Tabs
+      id="notebook"
+      aria-label="Notebook"
+      items={Leaf.all}
+      selected={book.leaf}
+      on.select={book.turn_to(value)}
+    >
+      view label(leaf) {
+        match leaf {
+          :grove => "{words.grove_name(book.site)}"
+          :cycles => "Cycles"
+        }
+      }
+    </tabs.Tabs>
+    <tabs.Panel id="notebook">
+      match book.leaf {
+        :grove => <GroveNotes site={book.site}/>
+        :cycles => <CycleTable/>
+      }
+    </tabs.Panel>
   </section>
 }
