@@ -1,3 +1,4 @@
+import widgets/toasts
 import ./state/hand
 import ./views/calendar { Calendar }
 import ./views/foresight { Foresight }
@@ -18,5 +19,6 @@ view Page() {
       <Calendar/>
       <Foresight/>
     </div>
+    <toasts.ToastList/>
   </main>
 }

@@ -1,7 +1,7 @@
 // Which page of the keeper's notebook is open.
 import ../rules/forest { Site }
 
-pub type Leaf = grove | cycles
+pub type Leaf = grove | cycles | honors
 
 pub var leaf = Leaf.grove
 pub var site: Site = 0

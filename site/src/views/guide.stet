@@ -1,4 +1,5 @@
 // The strip above the valley, which says what needs the keeper now.
+import ../rules/advice { Hint, advise }
 import ../state/hand
 import ../state/keeper
 import ../words
@@ -9,9 +10,51 @@ pub view Guide() {
     if hand.held is some(twig) {
       <Carrying twig={twig}/>
     } else {
-      <div role="status"><Bulletin/></div>
+      <div role="status">
+        if not keeper.news.is_empty() {
+          <Bulletin/>
+        } else if keeper.game.year() == 1 {
+          <Welcome/>
+        } else {
+          <NextStep/>
+        }
+      </div>
     }
   </div>
+}
+
+view Welcome() {
+  <p>
+    <b class="meeting">
+      "These cicadas come up every 3, 4 or 5 years, and the birds are catching on. "
+    </b>
+    "Breed them into broods that sleep long enough to outwait the birds. "
+    "Press Play, and watch the 3s and 4s of Alder Hollow meet in year 7."
+  </p>
+}
+
+view NextStep() {
+  if advise(keeper.standings, keeper.living, keeper.forecast) is some(advice) {
+    <p><b>"Next: "</b> {advice.honor.task}</p>
+    if advice.hint != :plain { <p class="muted">{describe(advice.hint)}</p> }
+  } else {
+    <p>"You have earned every honor, or are on course for it."</p>
+  }
+}
+
+fn describe(hint: Hint) -> Text {
+  match hint {
+    :plain => ""
+    :shelter =>
+      "They're in the forest. When they next lay, carry a twig to a wood that has few birds."
+    :await_birth(collision) => "Their first eggs will be laid in {words.grove_name(collision.site)} in year {collision.year}."
+    :cross(pairs) => {
+      choices = pairs.first_items(3).map(((mother, father)) => "the {mother}s and {father}s")
+      "Carry twigs so that {choices.join(", or ")} come up together."
+    }
+    :out_of_reach =>
+      "No two living cycles make them. Breed others first, or turn back the calendar."
+  }
 }
 
 view Bulletin() {

@@ -1,9 +1,11 @@
 // The keeper's notebook, under the valley.
 import widgets/tabs
+import ../state/keeper
 import ../state/notebook as book { Leaf }
 import ../words
 import ./cycles { CycleTable }
 import ./grove_notes { GroveNotes }
+import ./honors { HonorList }
 
 pub view Notebook() {
   <section class="panel notebook" aria-label="Notebook">
@@ -18,6 +20,7 @@ pub view Notebook() {
         match leaf {
           :grove => "{words.grove_name(book.site)}"
           :cycles => "Cycles"
+          :honors => "Honors {keeper.earned.size}/{keeper.standings.size}"
         }
       }
     </tabs.Tabs>
@@ -25,6 +28,7 @@ pub view Notebook() {
       match book.leaf {
         :grove => <GroveNotes site={book.site}/>
         :cycles => <CycleTable/>
+        :honors => <HonorList/>
       }
     </tabs.Panel>
   </section>
