@@ -137,3 +137,8 @@ main {
   margin: 0;
   padding: 0.35rem 0 0;
 }
+
+.toolbar {
+  display: flex;
+  gap: 0.15rem;
+}

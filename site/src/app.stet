@@ -1,4 +1,6 @@
+import widgets/dialog
 import widgets/toasts
+import widgets/tooltips
 import ./state/hand
 import ./views/calendar { Calendar }
 import ./views/foresight { Foresight }
@@ -20,5 +22,7 @@ view Page() {
       <Foresight/>
     </div>
     <toasts.ToastList/>
+    <dialog.ConfirmDialog/>
+    <tooltips.Tooltips/>
   </main>
 }

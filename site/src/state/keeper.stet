@@ -1,16 +1,22 @@
 // The game that is being played, and every way to change it.
+import extra/undo { History }
 import widgets/toasts
-import ../rules/game { Deed, Game, Year }
+import ../rules/game { Deed, Game, Journal, Year, replay }
 import ../rules/honors { Honor }
 import ../rules/ledger { ledger_of }
 import ../rules/news { news_of }
 import ../rules/outlook
+import ./clock
 import ./hand
+import ./saving
 
-pub var game = Game()
+pub var game = game_of(saving.journal)
 
 // This goes up at every change, which is cheaper for a picture to watch than the game itself.
 pub var revision = 0
+
+// The journal as it was before each thing that the keeper did. Letting time pass isn't a step.
+var steps = History<Journal>.new()
 
 pub live forecast = outlook.forecast(@game.forest)
 pub live ledger = ledger_of(@game)
@@ -18,31 +24,75 @@ pub live living = @ledger.filter(lineage => lineage.is_living()).map(lineage => 
 pub live standings = honors.standings(@game, @forecast)
 pub live earned = @standings.filter(standing => standing.is_earned).map(standing => standing.honor)
 pub live news = news_of(@game, @forecast)
-
-pub fn pass_year() {
-  hand.put_back()
-  before = copy @earned
-  @game.pass_year()
-  note_change(before)
-}
-
-// Returns false if the rules refuse it.
-pub fn perform(deed: Deed) -> ignorable Bool {
-  before = copy @earned
-  @game.perform(deed) catch _ { return false }
-  note_change(before)
-  true
-}
-
-fn note_change(earned_before: [Honor]) {
-  @revision += 1
-  for honor in @earned {
-    if not earned_before.has(honor) { toasts.show("Honor earned: {honor.title}", kind: :success) }
-  }
-}
+pub live can_undo = @steps.can_undo()
+pub live can_redo = @steps.can_redo()
 
 // A year that has passed or can be foreseen.
 pub fn known_year(number: Int) -> Year? {
   if number <= @game.year() { return @game.history.get(number - 1) }
   @forecast.get(number - @game.year() - 1)
+}
+
+pub fn pass_year() {
+  hand.put_back()
+  before = copy @earned
+  @game.pass_year()
+  note_progress(before)
+}
+
+// Returns false if the rules refuse it.
+pub fn perform(deed: Deed) -> ignorable Bool {
+  journal = @game.journal()
+  before = copy @earned
+  @game.perform(deed) catch _ { return false }
+  @steps.record(journal)
+  note_progress(before)
+  true
+}
+
+fn note_progress(earned_before: [Honor]) {
+  @revision += 1
+  saving.save(@game.journal())
+  for honor in @earned {
+    if not earned_before.has(honor) { toasts.show("Honor earned: {honor.title}", kind: :success) }
+  }
+}
+
+pub fn turn_back_to(year: Int) {
+  @steps.record(@game.journal())
+  go_to(@game.journal().turned_back_to(year))
+}
+
+pub fn start_over() { turn_back_to(1) }
+
+pub fn undo() {
+  var journal = @game.journal()
+  if @steps.undo(edit journal) { go_to(journal) }
+}
+
+pub fn redo() {
+  var journal = @game.journal()
+  if @steps.redo(edit journal) { go_to(journal) }
+}
+
+// Undo would now erase what was done in the other tab, so its steps are forgotten.
+pub fn follow_other_tab() {
+  @steps.clear()
+  show(saving.journal)
+}
+
+fn go_to(journal: Journal) {
+  show(journal)
+  saving.save(journal)
+}
+
+fn show(journal: Journal) {
+  clock.pause()
+  hand.put_back()
+  @game = game_of(journal)
+  @revision += 1
+}
+
+fn game_of(journal: Journal) -> Game {
+  replay(journal) else panic("a journal that was played can't be played again")
 }

@@ -71,12 +71,19 @@ view MarkedYear(number: Int) {
     almanac.unpin()
   }
 
+  fn turn_back() {
+    keeper.turn_back_to(number)
+    almanac.unpin()
+  }
+
   <header>
     <h2>"Year {number}" <small>" {words.distance(number - @now)}"</small></h2>
     if almanac.pinned == number {
       <div class="row">
         if number > @now and not keeper.game.is_over() {
           <button class="small" on.click={run_there()}>"Run to it"</button>
+        } else if number < @now {
+          <button class="small" on.click={turn_back()}>"Turn back to it"</button>
         }
         <button class="small ghost icon" aria-label="Close this year" on.click={almanac.unpin()}>
           <Icon name={icons.x}/>

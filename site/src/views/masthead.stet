@@ -3,6 +3,7 @@ import icons { Icon }
 import ../rules/game { last_year }
 import ../state/clock { Pace }
 import ../state/keeper
+import ./toolbar { Toolbar }
 
 pub view Masthead() {
   live is_over = keeper.game.is_over()
@@ -36,5 +37,6 @@ pub view Masthead() {
       <button disabled={@is_over} on.click={clock.step()}>"Next year"</button>
       <button disabled={@is_over} on.click={clock.hurry_to_next_emergence()}>"Next swarm"</button>
     </div>
+    <Toolbar/>
   </header>
 }

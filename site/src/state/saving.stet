@@ -1,0 +1,29 @@
+// Keeps the game's journal in the browser.
+import json
+import storage
+import widgets/toasts
+import ../rules/game { Journal, replay }
+import ./keeper
+
+live slot = storage.slot(
+  "forest",
+  Journal {},
+  from_text: read_journal,
+  on.outside_change: keeper.follow_other_tab(),
+)
+
+// It can always be replayed, since one that can't is treated as unreadable.
+pub live journal = @slot.value
+
+pub fn save(latest: Journal) { @slot.set(latest) }
+
+fn read_journal(text: Str) -> Journal? {
+  found = try json.try_decode<Journal>(text)
+  if replay(found) is none { none } else { found }
+}
+
+task report_unreadable_save {
+  run while @slot.is_unreadable
+
+  toasts.show("The saved forest couldn't be read, so this is a new one.", kind: :warning)
+}

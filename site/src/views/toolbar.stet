@@ -1,0 +1,52 @@
+// The controls that aren't about time passing.
+import icons { Icon }
+import widgets/dialog
+import widgets/menus
+import ../state/clock
+import ../state/keeper
+
+pub view Toolbar() {
+  <div class="toolbar">
+    <button
+      class="ghost icon"
+      aria-label="Undo"
+      data-tip="Undo your last move"
+      disabled={not keeper.can_undo}
+      on.click={keeper.undo()}
+    >
+      <Icon name={icons.undo_2}/>
+    </button>
+    <button
+      class="ghost icon"
+      aria-label="Redo"
+      data-tip="Redo"
+      disabled={not keeper.can_redo}
+      on.click={keeper.redo()}
+    >
+      <Icon name={icons.redo_2}/>
+    </button>
+    <menus.Menu class="ghost icon" aria-label="More">
+      view label() { <Icon name={icons.ellipsis}/> }
+      <menus.CheckboxItem
+        checked={clock.pauses_for_news}
+        on.click={clock.set_pauses_for_news(not clock.pauses_for_news)}
+      >
+        "Pause for news"
+      </menus.CheckboxItem>
+      <menus.MenuItem on.click={ask_to_start_over()}>"Start a new forest"</menus.MenuItem>
+    </menus.Menu>
+  </div>
+}
+
+action ask_to_start_over() {
+  skip if running
+
+  clock.pause()
+  is_sure = await dialog.confirm(
+    "Start a new forest?",
+    detail: "Undo can bring this one back, until you leave the page.",
+    accept: "Start over",
+    is_destructive: true,
+  )
+  if is_sure { keeper.start_over() }
+}
