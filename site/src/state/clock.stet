@@ -35,8 +35,7 @@ pub fn step() {
 }
 
 pub fn hurry_to_next_emergence() {
-  next = keeper.forecast.first_where(year => year.has_emergence())
-  hurry_to(next?.number else last_year)
+  hurry_to(keeper.forecast.first_where(year => year.has_emergence())?.number else last_year)
 }
 
 pub fn choose_pace(chosen: Pace) { @pace = chosen }

@@ -32,8 +32,11 @@ pub view Calendar() {
       class="spiral"
       width={spiral.size * picture.density}
       height={spiral.size * picture.density}
-      role="img"
-      aria-label="A spiral of the years {@goal.first_year()} to {@goal.final_year()}. The arrow keys choose one."
+      role="slider"
+      aria-label="Year on the spiral"
+      aria-valuemin={@goal.first_year()}
+      aria-valuemax={@goal.final_year()}
+      aria-valuenow={almanac.pinned else keeper.game.year()}
       tabindex="0"
       on.mount={await keep_painted(element)}
       on.pointermove={if not event.touch { almanac.hover(year_under(event)) }}
