@@ -42,14 +42,16 @@ pub fn losses(swarms: [Size], birds: Flock) -> List<Int> {
   shares
 }
 
-// Every three birds that ate their fill raise two chicks, and one in twenty of the rest leaves.
+// Every two birds that ate their fill raise a chick. One in twenty-five of the rest leaves, and
+// more than that from a large flock, so that a grove which has been eaten bare can recover.
 pub fn next_flock(birds: Flock, eaten: Int) -> Flock {
   require 0 <= eaten <= birds * cicadas_per_bird
   claim if eaten == birds * cicadas_per_bird { result > birds }
   claim if eaten == 0 { result < birds or result == birds == resident_birds }
 
   fed = eaten / cicadas_per_bird
-  chicks = fed * 2 / 3
-  leavers = (birds - fed) / 20
+  hungry = birds - fed
+  chicks = fed / 2
+  leavers = hungry / 25 + hungry * hungry / 30_000
   max(resident_birds, birds + chicks - leavers)
 }

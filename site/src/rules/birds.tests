@@ -13,15 +13,16 @@ test "a quiet year costs nobody anything" {
   expect losses([0, 0], 40) == [0, 0]
 }
 
-test "a flock grows by two thirds after a feast, and thins slowly without one" {
-  expect next_flock(60, 1500) == 100
-  expect next_flock(100, 0) == 95
+test "a flock grows by half after a feast, and thins slowly without one" {
+  expect next_flock(60, 1500) == 90
+  expect next_flock(100, 0) == 96
+  expect next_flock(1500, 0) == 1365
   expect next_flock(41, 0) == 40
 }
 
 test "a snack feeds only some of the flock" {
-  // Of 230 birds, 30 raise 20 chicks, and 10 of the other 200 leave.
-  expect next_flock(230, 750) == 240
+  // Of 230 birds, 30 raise 15 chicks, and 9 of the other 200 leave.
+  expect next_flock(230, 750) == 236
 }
 
 // The flock that a brood of this cycle meets on its sixth return, if it feeds them every time.
@@ -35,6 +36,6 @@ fn flock_after_six_feasts(cycle: Int) -> Flock {
 }
 
 test "birds gain on a short cycle, and a long one outwaits them" {
-  for cycle in 2..=11 { expect flock_after_six_feasts(cycle) > 200 }
-  for cycle in 13..=19 { expect flock_after_six_feasts(cycle) < 200 }
+  for cycle in 2..=8 { expect flock_after_six_feasts(cycle) > 200 }
+  for cycle in 11..=19 { expect flock_after_six_feasts(cycle) < 200 }
 }

@@ -47,7 +47,7 @@ test "a wood costs an acorn, and another acorn comes every forty years" {
   expect forest_in(39).acorns == 2 and forest_in(40).acorns == 3
 }
 
-test "a forest that nobody keeps falls silent within a century" {
-  expect not forest_in(40).is_silent()
-  expect forest_in(100).is_silent()
+test "a forest that nobody keeps falls silent in year 126" {
+  expect not forest_in(125).is_silent()
+  expect forest_in(126).is_silent()
 }

@@ -65,5 +65,5 @@ test "a journal that couldn't have been played is refused" {
 test "time stops when the last cicada is gone" {
   var game = Game()
   for _ in 0..200 { game.pass_year() }
-  expect game.is_over() and game.year() == 61
+  expect game.is_over() and game.year() == 126
 }

@@ -32,7 +32,7 @@ test "a summer, worked by hand" {
     Brood { cycle: 7, laid: 1, count: 2250 },
   ]
   expect summer.is_collision() and summer.eaten() == 1000
-  expect summer.birds == 40 and grove.birds == 66
+  expect summer.birds == 40 and grove.birds == 60
 }
 
 test "broods that miss each other by a year never mix" {

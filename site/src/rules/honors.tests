@@ -15,7 +15,7 @@ test "the 7s are on course once they are carried, and earned when enough of them
   game.perform(:carry(0, 2, 7, :all))
   expect standing_of(game, :foster) == (some(7), true)
 
-  // Only 8,999 survive in year 14, which is short of a chorus.
+  // Only 9,000 survive in year 14, which is short of a chorus.
   expect standing_of(game, :sevens) == (some(21), false)
   for _ in 8..=21 { game.pass_year() }
   expect standing_of(game, :sevens) == (some(21), true)

@@ -15,11 +15,11 @@ test "the first news is of the 7s, and it's over once they have been carried" {
 }
 
 test "there's a warning in the last year in which a cycle can be saved" {
-  // The 5s are all eaten in year 61.
+  // The 5s are all eaten in year 126.
   var game = Game()
-  game.wait_until(51)
+  game.wait_until(116)
   expect news_in(game).is_empty()
-  game.wait_until(56)
+  game.wait_until(121)
   expect news_in(game) == News { failing: [5] }
   game.perform(:carry(1, 2, 5, :half))
   expect news_in(game).is_empty()

@@ -33,7 +33,7 @@ test "broods that come up in the same year in different groves don't collide" {
 }
 
 test "a short cycle that stays in one place is eaten in the end" {
-  expect prospects_in(Game(), 1) == [Prospect { fate: :eaten(61), meeting: none }]
+  expect prospects_in(Game(), 1) == [Prospect { fate: :eaten(126), meeting: none }]
 }
 
 test "a twig's prospect elsewhere tells of the brood that it would meet there" {

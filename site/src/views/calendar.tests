@@ -49,8 +49,8 @@ test "pointing at a year tells who comes up in it, and what the birds take" {
   point_at_year(tab, 6)
   expect tab.texts(css(".foresight h2")) == ["Year 6 in 5 years"]
 
-  // The 66 birds that year 1 left have thinned to 55, which eat 25 each.
-  expect tab.texts(css(".swarms li")) == ["Beech Hill 5 1,375 of 40,000 eaten"]
+  // The 60 birds that year 1 left have thinned to 52, which eat 25 each.
+  expect tab.texts(css(".swarms li")) == ["Beech Hill 5 1,300 of 40,000 eaten"]
   point_at_year(tab, 8)
   expect tab.is_visible("A quiet summer, with nothing above ground.")
   tab.hover(css("h1"))

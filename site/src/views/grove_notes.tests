@@ -7,22 +7,22 @@ test "a grove's notes give its first summer" {
   tab = open_game()
   expect tab.texts(css(".wood-note")) == ["Twigs for 40,000 eggs. The wood will fall in year 130."]
   expect tab.texts(css(".bird-note"))
-    == ["40 birds can eat 1,000 cicadas. Next year there will be 66 birds."]
+    == ["40 birds can eat 1,000 cicadas. Next year there will be 60 birds."]
   expect tab.texts(css(".summer li")) == ["3 6,000 came up, and 1,000 were eaten."]
 
-  // By year 11 there are 400 birds for 10,000 of the 4s. In year 13, 633 birds leave only 167 3s.
+  // In year 15 there are 727 birds for 15,096 of the 4s, and in 22, 1,551 for 32,296 of the 3s.
   expect tab.texts(css(".waiting li")) == [
-    "4 20,000 nymphs. Eaten up in year 11. Year 3",
-    "3 20,000 eggs. Eaten up in year 16. Year 4",
+    "4 20,000 nymphs. Eaten up in year 15. Year 3",
+    "3 20,000 eggs. Eaten up in year 22. Year 4",
   ]
 }
 
 test "two broods that come up together share the loss" {
   tab = open_game()
   pass_years(tab, 6)
-  expect tab.texts(css("#plot-0 .birds")) == ["159 birds"]
+  expect tab.texts(css("#plot-0 .birds")) == ["120 birds"]
   expect tab.texts(css(".summer li"))
-    == ["4 40,000 came up, and 1,987 were eaten.", "3 40,000 came up, and 1,988 were eaten."]
+    == ["4 40,000 came up, and 1,500 were eaten.", "3 40,000 came up, and 1,500 were eaten."]
 }
 
 test "a clearing's notes follow it as it's planted and given a twig" {

@@ -19,9 +19,9 @@ test "a twig is picked up, shows what each wood would make of it, and is hung in
   expect tab.has_text(css(".carrying"), "Carrying 40,000 eggs of the 5s from Beech Hill.")
   expect tab.count(css(".landing")) == 3
 
-  // At home they last until year 61, and a fresh flock is one feast behind.
-  expect tab.texts(css("#plot-2 .lasting")) == ["Lasts until year 66."]
-  expect tab.texts(css("#plot-0 .doomed")) == ["Eaten up in year 16."]
+  // At home they last until year 126, and a fresh flock is one feast behind.
+  expect tab.texts(css("#plot-2 .lasting")) == ["Lasts until year 131."]
+  expect tab.texts(css("#plot-0 .doomed")) == ["Eaten up in year 21."]
   expect tab.texts(css("#plot-4 .meeting")) == ["Meets the 4s in year 21, making 9s."]
   tab.click("Hang it in Chestnut Dell")
   expect twigs_in(tab, 1).is_empty() and twigs_in(tab, 2) == ["5 40k"]
