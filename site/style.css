@@ -142,3 +142,24 @@ main {
   display: flex;
   gap: 0.15rem;
 }
+
+dialog h2 {
+  color: var(--gold);
+  font: italic 500 1.7rem var(--font-heading);
+}
+
+.ending {
+  text-align: center;
+}
+
+.ending .heirs {
+  zoom: 1.7;
+}
+
+.ending .stats {
+  grid-template-columns: repeat(3, 1fr);
+}
+
+.ending footer {
+  justify-content: center;
+}

@@ -2,7 +2,9 @@ import widgets/dialog
 import widgets/toasts
 import widgets/tooltips
 import ./state/hand
+import ./state/keeper
 import ./views/calendar { Calendar }
+import ./views/ending { Ending }
 import ./views/foresight { Foresight }
 import ./views/guide { Guide }
 import ./views/masthead { Masthead }
@@ -21,6 +23,7 @@ view Page() {
       <Calendar/>
       <Foresight/>
     </div>
+    if keeper.game.is_over() { <Ending/> }
     <toasts.ToastList/>
     <dialog.ConfirmDialog/>
     <tooltips.Tooltips/>

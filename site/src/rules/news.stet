@@ -66,3 +66,10 @@ fn has_just_fallen(game: Game, site: Site) -> Bool {
     and game.forest.groves[site].wood is none
     and game.history[year - 2].summers[site].room > 0
 }
+
+// The latest year in which enough eggs were laid to start again from.
+pub fn last_chance(game: Game) -> Int? {
+  game.history.last_where(
+    year => every_cycle().any(cycle => eggs_of(year, cycle) >= worth_saving)
+  )?.number
+}

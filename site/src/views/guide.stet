@@ -4,10 +4,14 @@ import ../state/hand
 import ../state/keeper
 import ../words
 import ./carrying { Carrying }
+import ./ending
 
 pub view Guide() {
   <div class="guide" class.urgent={hand.held is not none or not keeper.news.is_empty()}>
-    if hand.held is some(twig) {
+    if keeper.game.is_over() {
+      <p><b class="meeting">"{ending.verdict()}."</b></p>
+      <ending.SecondChance/>
+    } else if hand.held is some(twig) {
       <Carrying twig={twig}/>
     } else {
       <div role="status">

@@ -1,9 +1,19 @@
 // What the page tests share.
-import test_tabs { BrowserTab, TestColor, css, open_tab }
+import json
+import test_tabs { BrowserTab, TestColor, css, open_blank_tab, open_tab }
+import ../rules/game { Journal }
 
 // Frames are slow to draw without a GPU, so the tests ask for few of them.
 pub fn open_game() -> BrowserTab {
   tab = open_tab("/")
+  tab.set_frame_rate(5)
+  tab
+}
+
+pub fn open_saved(journal: Journal) -> BrowserTab {
+  tab = open_blank_tab()
+  tab.store(:local, "forest", json.encode(journal))
+  tab.visit("/")
   tab.set_frame_rate(5)
   tab
 }

@@ -19,8 +19,8 @@ pub view Plot(site: Site) {
   live name = words.grove_name(site)
   live prospect = prospect_for_held_twig(site)
 
-  // At any faster pace they would only flicker.
-  live shows_twigs = not clock.is_running or clock.speed == :slow
+  // At any faster pace the twigs would only flicker.
+  live is_flashing_by = clock.is_running and clock.speed != :slow
 
   <div id="plot-{site}" class="plot" role="group" tabindex="-1" aria-label={@name}>
     <button
@@ -39,7 +39,7 @@ pub view Plot(site: Site) {
       }
     </button>
     <div class="twigs">
-      if @shows_twigs {
+      if not @is_flashing_by and not keeper.game.is_over() {
         for eggs in @grove.twigs() key eggs.cycle { <Twig site={site} eggs={eggs}/> }
       }
       if @grove.wood is none and not keeper.game.is_over() { <PlantButton site={site}/> }
