@@ -1,18 +1,19 @@
 import widgets/dialog
 import widgets/toasts
 import widgets/tooltips
-import ./state/hand
+import ./state/commands
 import ./state/keeper
 import ./views/calendar { Calendar }
 import ./views/ending { Ending }
 import ./views/foresight { Foresight }
 import ./views/guide { Guide }
+import ./views/help { Help }
 import ./views/masthead { Masthead }
 import ./views/notebook { Notebook }
 import ./views/valley { Valley }
 
 view Page() {
-  <main class="dark" on.keydown.escape={hand.put_back()}>
+  <main class="dark" on.keydown={commands.press(event)}>
     <Masthead/>
     <div class="forest-side">
       <Guide/>
@@ -24,6 +25,7 @@ view Page() {
       <Foresight/>
     </div>
     if keeper.game.is_over() { <Ending/> }
+    if commands.shows_help { <Help/> }
     <toasts.ToastList/>
     <dialog.ConfirmDialog/>
     <tooltips.Tooltips/>

@@ -3,6 +3,7 @@ import icons { Icon }
 import widgets/dialog
 import widgets/menus
 import ../state/clock
+import ../state/commands
 import ../state/keeper
 
 pub view Toolbar() {
@@ -24,6 +25,14 @@ pub view Toolbar() {
       on.click={keeper.redo()}
     >
       <Icon name={icons.redo_2}/>
+    </button>
+    <button
+      class="ghost icon"
+      aria-label="How to play"
+      data-tip="How to play"
+      on.click={commands.open_help()}
+    >
+      <Icon name={icons.circle_question_mark}/>
     </button>
     <menus.Menu class="ghost icon" aria-label="More">
       view label() { <Icon name={icons.ellipsis}/> }

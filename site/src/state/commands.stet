@@ -1,0 +1,40 @@
+// The keyboard's shortcuts, and the help sheet that lists them.
+import widgets/shortcuts { Command }
+import ./clock
+import ./hand
+import ./keeper
+
+pub type Order = play | next_year | next_swarm | put_back | undo | redo | help
+
+pub const all: List<Command<Order>> = [
+  Command { id: :play, label: "Play or pause", keys: "p" },
+  Command { id: :next_year, label: "Next year", keys: "n" },
+  Command { id: :next_swarm, label: "Next swarm", keys: "s" },
+  Command { id: :put_back, label: "Put a twig back", keys: "escape" },
+  Command { id: :undo, label: "Undo", keys: "mod+z" },
+  Command { id: :redo, label: "Redo", keys: "mod+shift+z" },
+  Command { id: :help, label: "How to play", keys: "?" },
+]
+
+pub var shows_help = false
+var listener = shortcuts.Listener()
+
+pub fn press(key: KeyEvent) {
+  order = @listener.press(key, all) else return
+  match order {
+    :play => clock.toggle()
+    :next_year => clock.step()
+    :next_swarm => clock.hurry_to_next_emergence()
+    :put_back => hand.put_back()
+    :undo => keeper.undo()
+    :redo => keeper.redo()
+    :help => open_help()
+  }
+}
+
+pub fn open_help() {
+  clock.pause()
+  @shows_help = true
+}
+
+pub fn close_help() { @shows_help = false }
