@@ -5,6 +5,7 @@ import widgets/menus
 import ../state/clock
 import ../state/commands
 import ../state/keeper
+import ./song { SoundButton }
 
 pub view Toolbar() {
   <div class="toolbar">
@@ -34,6 +35,7 @@ pub view Toolbar() {
     >
       <Icon name={icons.circle_question_mark}/>
     </button>
+    <SoundButton/>
     <menus.Menu class="ghost icon" aria-label="More">
       view label() { <Icon name={icons.ellipsis}/> }
       <menus.CheckboxItem
