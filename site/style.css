@@ -98,9 +98,10 @@ main {
 .guide {
   display: flex;
   gap: 0.75rem;
-  align-items: center;
+  align-items: safe center;
   height: 4.6rem;
   padding: 0 1rem;
+  overflow-y: auto;
   border-radius: 14px;
   background: var(--panel);
 }
@@ -162,4 +163,59 @@ dialog h2 {
 
 .ending footer {
   justify-content: center;
+}
+
+@media (max-width: 1100px) {
+  main {
+    grid-template-columns: minmax(0, 1fr);
+  }
+
+  .calendar-side {
+    grid-template-columns: repeat(auto-fit, minmax(min(22rem, 100%), 1fr));
+    align-items: start;
+  }
+}
+
+@media (max-width: 860px) {
+  .guide {
+    height: 6rem;
+  }
+}
+
+@media (max-width: 640px) {
+  main {
+    padding: 0.5rem 0.5rem 4.5rem;
+  }
+
+  /* The valley is taller than a phone, so the guide stays in view above it. */
+  .guide {
+    position: sticky;
+    z-index: 6;
+    top: 0.25rem;
+    flex-wrap: wrap;
+    gap: 0.3rem 0.5rem;
+    align-content: safe center;
+    height: 7rem;
+    padding: 0.4rem 0.7rem;
+    font-size: 0.93rem;
+  }
+
+  .guide > :first-child {
+    flex-basis: 100%;
+  }
+
+  .toasts {
+    --toasts-inset: auto 0.5rem 4.5rem auto;
+  }
+}
+
+.ledger {
+  --background: var(--panel);
+  max-height: 24rem;
+}
+
+.ledger th,
+.ledger td {
+  height: auto;
+  padding: 0.3rem 0.5rem;
 }

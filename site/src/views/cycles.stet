@@ -7,7 +7,7 @@ import ../state/keeper
 import ./badge { Badge }
 
 const columns: List<data_table.Column> = [
-  data_table.column("cycle", "Cycle", cell_class: "card-top"),
+  data_table.column("cycle", "Cycle"),
   data_table.column("waiting", "Alive now"),
   data_table.column("first_seen", "First seen"),
   data_table.column("last_swarm", "Latest swarm"),
@@ -17,7 +17,7 @@ const columns: List<data_table.Column> = [
 pub view CycleTable() {
   live table = data_table.table(keeper.ledger, lineage => "{lineage.cycle}", columns)
 
-  <data_table.Table table={@table} label="Cycles">
+  <data_table.Table table={@table} label="Cycles" cards={false} class="ledger">
     view cell(lineage, field) {
       match field {
         "cycle" => <Badge cycle={lineage.cycle}/>

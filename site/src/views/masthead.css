@@ -46,3 +46,48 @@ h1 {
 .play {
   width: 5.6rem;
 }
+
+@media (max-width: 640px) {
+  header {
+    gap: 0 0.6rem;
+    justify-content: space-between;
+  }
+
+  h1 {
+    flex-basis: 100%;
+  }
+
+  .year {
+    min-width: 5.2rem;
+  }
+
+  .year small {
+    display: none;
+  }
+
+  .controls {
+    position: fixed;
+    z-index: 7;
+    inset: auto 0 0;
+    flex-wrap: nowrap;
+    gap: 0.3rem;
+    justify-content: center;
+    padding: 0.5rem 0.3rem;
+    border-top: 1px solid var(--rule);
+    background: var(--night);
+  }
+
+  .controls button {
+    width: auto;
+    padding-inline: clamp(0.2rem, 5vw - 0.95rem, 0.7rem);
+    font-size: 0.88rem;
+  }
+
+  .play :global(svg) {
+    display: none;
+  }
+
+  .controls .play {
+    width: 3.4rem;
+  }
+}
