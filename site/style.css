@@ -154,6 +154,7 @@ dialog h2 {
 }
 
 .ending .heirs {
+  margin-block: 0.6rem 0;
   zoom: 1.7;
 }
 

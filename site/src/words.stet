@@ -44,7 +44,8 @@ pub fn fate(end: Fate, this_year: Int) -> Text {
   match end {
     :lasts if this_year + years_foreseen >= last_year => "Lasts to the end."
     :lasts => "Lasts past year {this_year + years_foreseen}."
-    :eaten(year) | :fades(year) if not end.is_near(this_year) => "Lasts until year {year}."
+    :eaten(year) | :no_twigs(year) | :fades(year) if not end.is_near(this_year) =>
+      "Lasts until year {year}."
     :eaten(year) => "Eaten up in year {year}."
     :no_twigs(year) => "Finds no twigs in year {year}."
     :fades(year) => "Dies out in year {year}."

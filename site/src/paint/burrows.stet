@@ -80,11 +80,11 @@ fn paint_nymph(pen: Pen, brood: Brood) {
   pen.line_cap = :round
   for side in [-1.0, 1.0] {
     line(pen, 6.0 * side, -5.0, 11.0 * side, -10.0)
-    line(pen, 7.0 * side, 0.0, 12.0 * side, -1.0)
+    line(pen, 7.0 * side, 0.0, 13.0 * side, -1.0)
     line(pen, 7.0 * side, 4.0, 11.0 * side, 8.0)
   }
 
-  oval(pen, 0.0, 1.0, 8.5, 11.0)
+  oval(pen, 0.0, 1.0, 9.5, 11.0)
   oval(pen, 0.0, -10.0, 5.5, 4.0)
   pen.fill_style = "#b3202c"
   for side in [-1.0, 1.0] { disc(pen, 4.2 * side, -11.5, 1.7) }
@@ -104,6 +104,6 @@ fn paint_place_for(pen: Pen, brood: Brood) {
 
 fn paint_number(pen: Pen, brood: Brood, color: Str) {
   pen.fill_style = color
-  pen.font = "bold 12.5px system-ui, sans-serif"
+  pen.font = "bold {if brood.cycle < 10 { 13 } else { 11 }}px system-ui, sans-serif"
   brush.label(pen, "{brood.cycle}", 0.0, 2.0)
 }

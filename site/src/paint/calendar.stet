@@ -19,13 +19,13 @@ pub fn paint(pen: Pen, spiral: Spiral, history: [Year], forecast: [Year], emphas
   paint_track(pen, spiral, spiral.first, spiral.now, "rgb(240 192 104 / 0.4)")
   paint_track(pen, spiral, spiral.now, spiral.first + spiral.span, "rgb(169 181 172 / 0.18)")
   paint_hand(pen, spiral, history.size)
+  paint_milestones(pen, spiral)
   for years in [history, forecast] {
     for year in years {
       paint_year(pen, spiral, year, emphasis.featured, year.number <= history.size)
     }
   }
 
-  paint_milestones(pen, spiral)
   paint_marker(pen, spiral, spiral.now, "#f0c068")
   if emphasis.marked is some(year) and spiral.first_year() <= year <= spiral.final_year() {
     paint_marker(pen, spiral, F64(year), "#8fe3ff")
@@ -98,7 +98,7 @@ fn paint_bead(pen: Pen, cycles: [Cycle], radius: F64, is_past: Bool) {
 
   if cycles is [only] and radius > 6.5 {
     pen.fill_style = if is_past { dark_ink } else { color_of(only) }
-    pen.font = "bold 11px system-ui, sans-serif"
+    pen.font = "bold {min(radius * if only < 10 { 1.4 } else { 1.1 }, 12.0)}px system-ui, sans-serif"
     label(pen, "{only}", 0.0, 0.5)
   }
 }

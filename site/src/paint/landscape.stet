@@ -18,7 +18,7 @@ pub fn paint_distance(pen: Pen) {
     disc(pen, noise(star, 1) * width, depth * 120.0, 0.4 + 0.6 * noise(star, 3))
   }
 
-  paint_sun(pen, 585.0, 222.0)
+  paint_sun(pen, 632.0, 196.0)
   paint_ridge(pen, "#8d7f7c", 240.0, 1.0)
   paint_ridge(pen, "#5c6a6b", 266.0, 4.0)
   paint_ridge(pen, "#35504d", 294.0, 9.0)

@@ -21,7 +21,9 @@ view Collisions() {
   live coming = outlook.collisions(keeper.forecast)
 
   <header><h2>"Coming collisions"</h2></header>
-  if @coming.is_empty() {
+  if keeper.game.is_over() {
+    <p class="muted">"There are no more to come."</p>
+  } else if @coming.is_empty() {
     <p class="muted">
       "None in sight. To make one, carry a twig to a grove that has another brood."
     </p>

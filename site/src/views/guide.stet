@@ -1,5 +1,6 @@
 // The strip above the valley, which says what needs the keeper now.
 import ../rules/advice { Hint, advise }
+import ../rules/honors { chorus_size }
 import ../state/hand
 import ../state/keeper
 import ../words
@@ -39,7 +40,11 @@ view Welcome() {
 
 view NextStep() {
   if advise(keeper.standings, keeper.living, keeper.forecast) is some(advice) {
-    <p><b>"Next: "</b> {advice.honor.task}</p>
+    <p><b>"Next: "</b> {advice.honor.task}
+      if advice.honor.cycle is not none {
+        <span class="muted">" That takes {chorus_size.with_commas()} that survive the birds."</span>
+      }
+    </p>
     if advice.hint != :plain { <p class="muted">{describe(advice.hint)}</p> }
   } else {
     <p>"You have earned every honor, or are on course for it."</p>

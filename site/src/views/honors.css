@@ -10,7 +10,7 @@
 li {
   display: flex;
   gap: 0.6rem;
-  align-items: center;
+  align-items: start;
   margin: 0;
   color: var(--faded);
 }

@@ -7,8 +7,10 @@ test "the guide leads a new keeper from one honor to the next" {
   tab = open_game()
   expect tab.has_text(css(".guide"), "Press Play")
   pass_years(tab, 1)
-  expect tab.texts(css(".guide p"))
-    == ["Next: Raise a chorus of 7s.", "Their first eggs will be laid in Alder Hollow in year 7."]
+  expect tab.texts(css(".guide p")) == [
+    "Next: Raise a chorus of 7s. That takes 10,000 that survive the birds.",
+    "Their first eggs will be laid in Alder Hollow in year 7.",
+  ]
   pass_years(tab, 5)
   carry(tab, 7, "Alder Hollow", "Chestnut Dell")
   expect tab.has_text(css(".guide"), "Next: Plant a wood in a clearing.")
