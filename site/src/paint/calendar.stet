@@ -98,7 +98,10 @@ fn paint_bead(pen: Pen, cycles: [Cycle], radius: F64, is_past: Bool) {
 
   if cycles is [only] and radius > 6.5 {
     pen.fill_style = if is_past { dark_ink } else { color_of(only) }
-    pen.font = "bold {min(radius * if only < 10 { 1.4 } else { 1.1 }, 12.0)}px system-ui, sans-serif"
+
+    // A browser caches letters by their size, so whole sizes are much quicker to draw.
+    pixels = (radius * if only < 10 { 1.4 } else { 1.1 }).to_int_clamped(7, 12)
+    pen.font = "bold {pixels}px system-ui, sans-serif"
     label(pen, "{only}", 0.0, 0.5)
   }
 }

@@ -1,15 +1,19 @@
 // How the calendar is being looked at.
 import ../paint/spiral { Reach }
 import ../rules/brood { Cycle }
+import ./keeper
 
 pub var reach = Reach.near
-pub var wound_to: Cycle? = none
+var chosen_cycle: Cycle? = none
+
+// Turning back the years can leave the chosen cycle yet to be bred, with no button to unwind it.
+pub live wound_to = keeper.ledger.first_where(lineage => lineage.cycle == @chosen_cycle)?.cycle
 
 pub fn choose_reach(chosen: Reach) { @reach = chosen }
 
 // Choosing the same cycle again unwinds it.
 pub fn wind_to(cycle: Cycle) {
-  @wound_to = if @wound_to == cycle { none } else { some(cycle) }
+  @chosen_cycle = if @wound_to == cycle { none } else { some(cycle) }
 }
 
 var hovered: Int? = none

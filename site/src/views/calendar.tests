@@ -103,3 +103,14 @@ test "winding to a cycle changes the length of a turn, and dims the other cycles
   wait(1s)
   expect color_beside(tab, 3, 5.5, 0.0).a < 128
 }
+
+test "turning back to before a cycle was bred unwinds the calendar from it" {
+  tab = open_game()
+  pass_years(tab, 3)
+  tab.click("Plant a wood in Far Oaks")
+  pass_years(tab, 3)
+  tab.click("Wind to the 7s")
+  tab.click("Undo")
+  wait(3s)
+  expect color_beside(tab, 3, 5.5, 0.0).a == 255
+}

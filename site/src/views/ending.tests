@@ -32,3 +32,11 @@ test "time stops at the thousandth year" {
   tab.click("New forest")
   expect year_of(tab) == 1
 }
+
+test "a brood that is due after the last year can't be run to" {
+  // Beech Hill's 11s are due in year 1000, and its 19s in 1001.
+  tab = open_saved(long_game_until(999))
+  tab.click("Look at Beech Hill")
+  expect tab.is_enabled("Run to year 1000, for the 11s")
+  expect tab.is_disabled("Run to year 1001, for the 19s")
+}

@@ -3,6 +3,7 @@ import icons { Icon }
 import ../rules/birds { appetite }
 import ../rules/brood { Brood }
 import ../rules/forest { Site }
+import ../rules/game { last_year }
 import ../rules/grove { Grove, Summer }
 import ../rules/outlook
 import ../state/clock
@@ -68,7 +69,7 @@ view Waiting(site: Site, brood: Brood) {
     <button
       class="small"
       aria-label="Run to year {brood.due()}, for the {brood.cycle}s"
-      disabled={keeper.game.is_over()}
+      disabled={brood.due() > last_year}
       on.click={clock.hurry_to(brood.due())}
     >
       "Year {brood.due()}"

@@ -57,3 +57,14 @@ test "the forest waits while its tab is hidden" {
   tab.show()
   expect year_of(tab) == 2
 }
+
+test "a twig that is pressed doesn't hatch under the pointer" {
+  tab = open_game()
+  pass_years(tab, 1)
+  tab.click("Play")
+  tab.hover("Twig of 4s in Alder Hollow")
+  tab.pointer_down()
+  wait(2s)
+  tab.pointer_up()
+  expect year_of(tab) == 3 and tab.is_visible("Put it back")
+}

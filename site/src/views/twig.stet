@@ -4,6 +4,7 @@ import page
 import ../paint/colors { color_of }
 import ../rules/brood { Brood }
 import ../rules/forest { Site, grove_count }
+import ../state/clock
 import ../state/hand { Held }
 import ../state/keeper
 import ../words
@@ -27,6 +28,9 @@ pub view Twig(site: Site, eggs: Brood) {
 
   fn begin(event: PointerEvent) {
     if event.button != 0 { return }
+
+    // Otherwise the eggs might hatch under the pointer.
+    clock.pause()
     @press = Press { pointer: event.id, x: event.client_x, y: event.client_y }
     @ignores_click = false
   }
