@@ -106,9 +106,6 @@ fn run_the_gauntlet(emerged: [Brood], flock: Flock) -> List<Brood> {
 // This year's eggs, which are all that a keeper can move.
 pub fn Grove.twigs(self) -> List<Brood> { @broods.filter(brood => brood.laid == @year) }
 
-// Those that have hatched and dug in.
-pub fn Grove.nymphs(self) -> List<Brood> { @broods.filter(brood => brood.laid != @year) }
-
 pub type Share = all | half
 pub Share is Json
 

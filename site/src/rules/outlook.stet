@@ -41,12 +41,19 @@ pub fn collisions(years: [Year]) -> List<Collision> {
 // How a brood's line ends. One that `fades` has survivors, but too few true-bred eggs for a twig.
 pub type Fate = lasts | eaten(year: Int) | no_twigs(year: Int) | fades(year: Int)
 
-// Whether the end is near enough to worry a keeper.
-pub fn Fate.is_near(self, this_year: Int) -> Bool {
+fn Fate.year(self) -> Int? {
   match self {
-    :lasts => false
-    :eaten(year) | :no_twigs(year) | :fades(year) => year - this_year <= 30
+    :lasts => none
+    :eaten(year) | :no_twigs(year) | :fades(year) => year
   }
+}
+
+// Whether the end is near enough to worry a keeper.
+pub fn Fate.is_near(self, this_year: Int) -> Bool { @year() is some(end) and end - this_year <= 30 }
+
+fn Fate.is_sooner_than(self, other: Fate) -> Bool {
+  end = @year() else return false
+  if other.year() is some(other_end) { end < other_end } else { true }
 }
 
 // `meeting` is the first collision that the line is in.
@@ -71,16 +78,19 @@ fn end_in(summer: Summer, year: Int, cycle: Cycle) -> Fate? {
   if summer.room == 0 { :no_twigs(year) } else { :fades(year) }
 }
 
-// What would become of a twig in another grove, or none if it can't be carried there.
-pub fn prospect_if_carried(
-  take forest: Forest,
-  from: Site,
-  to: Site,
-  cycle: Cycle,
-  share: Share,
-) -> Prospect? {
-  forest.carry(from, to, cycle, share) catch _ { return none }
-  twigs = forest.groves[to].twigs()
+// What would come of carrying a twig. `harmed` are the cycles in that grove whose lines would end
+// sooner for having it beside them.
+pub data Trial { prospect: Prospect, harmed: List<Cycle> }
+
+// It's none if the twig can't be carried there.
+pub fn try_carrying(forest: Forest, from: Site, to: Site, cycle: Cycle, share: Share) -> Trial? {
+  var changed = copy forest
+  changed.carry(from, to, cycle, share) catch _ { return none }
+  (before, after) = (forecast(forest), forecast(changed))
+  twigs = changed.groves[to].twigs()
   twig = twigs.first_where(twig => twig.cycle == cycle) else panic("the twig didn't arrive")
-  prospect(twig, to, forecast(forest))
+  harmed = forest.groves[to].broods.filter(
+    brood => prospect(brood, to, after).fate.is_sooner_than(prospect(brood, to, before).fate)
+  )
+  Trial { prospect: prospect(twig, to, after), harmed: cycles_of(harmed) }
 }

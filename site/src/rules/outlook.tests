@@ -38,9 +38,9 @@ test "a short cycle that stays in one place is eaten in the end" {
 
 test "a twig's prospect elsewhere tells of the brood that it would meet there" {
   // The 5s come up in years 6, 11, 16 and 21, and the 4s in 5, 9, 13, 17 and 21.
-  expect prospect_if_carried(Game().forest, 1, 4, 5, :all)?.meeting
+  expect try_carrying(Game().forest, 1, 4, 5, :all)?.prospect.meeting
     == Collision { year: 21, site: 4, cycles: [4, 5], hybrids: [9] }
-  expect prospect_if_carried(Game().forest, 1, 3, 5, :all) is none
+  expect try_carrying(Game().forest, 1, 3, 5, :all) is none
 }
 
 test "a line ends when it comes up after its wood has fallen" {
@@ -48,7 +48,7 @@ test "a line ends when it comes up after its wood has fallen" {
   var game = game_in(7)
   game.perform(:carry(0, 2, 7, :all))
   while game.year() < 77 { game.pass_year() }
-  expect prospect_if_carried(game.forest, 2, 4, 7, :all)?.fate == :no_twigs(91)
+  expect try_carrying(game.forest, 2, 4, 7, :all)?.prospect.fate == :no_twigs(91)
 }
 
 test "a line fades if the birds leave too few to fill a twig" {
@@ -63,4 +63,10 @@ test "a line fades if the birds leave too few to fill a twig" {
   }
 
   expect prospect(emerged, 0, [Year { number: 6, summers: [summer] }]).fate == :fades(6)
+}
+
+test "a twig's trial names the broods that would suffer for it" {
+  // The fifth grove's 4s would be eaten in year 25, and not 65.
+  expect try_carrying(Game().forest, 1, 4, 5, :all)?.harmed == [4]
+  expect try_carrying(Game().forest, 1, 2, 5, :all)?.harmed == []
 }

@@ -110,3 +110,7 @@ button.plant:hover {
   text-align: center;
   white-space: normal;
 }
+
+.harm {
+  color: var(--faded);
+}

@@ -1,7 +1,7 @@
 // The labels and controls that lie over one grove in the picture of the valley.
 import icons { Icon }
 import ../rules/forest { Site }
-import ../rules/outlook { Prospect }
+import ../rules/outlook { Trial }
 import ../state/clock
 import ../state/hand
 import ../state/keeper
@@ -17,7 +17,7 @@ pub view Plot(site: Site) {
   live birds = keeper.game.this_year().summers[site].birds
   live years_left = @grove.wood.map(wood => wood.falls() - @grove.year)
   live name = words.grove_name(site)
-  live prospect = prospect_for_held_twig(site)
+  live trial = try_held_twig_in(site)
 
   // At any faster pace the twigs would only flicker.
   live is_flashing_by = clock.is_running and clock.speed != :slow
@@ -44,13 +44,13 @@ pub view Plot(site: Site) {
       }
       if @grove.wood is none and not keeper.game.is_over() { <PlantButton site={site}/> }
     </div>
-    if @prospect is some(prospect) { <Landing site={site} prospect={prospect}/> }
+    if @trial is some(trial) { <Landing site={site} trial={trial}/> }
   </div>
 }
 
-fn prospect_for_held_twig(site: Site) -> Prospect? {
+fn try_held_twig_in(site: Site) -> Trial? {
   twig = try hand.held
-  outlook.prospect_if_carried(keeper.game.forest, twig.from, site, twig.cycle, hand.share)
+  outlook.try_carrying(keeper.game.forest, twig.from, site, twig.cycle, hand.share)
 }
 
 view PlantButton(site: Site) {
@@ -69,7 +69,9 @@ view PlantButton(site: Site) {
 }
 
 // Where the twig in hand can be hung, and what would come of that.
-view Landing(site: Site, prospect: Prospect) {
+view Landing(site: Site, trial: Trial) {
+  live fate = trial.prospect.fate
+
   <button
     class="plain landing"
     aria-label="Hang it in {words.grove_name(site)}"
@@ -78,12 +80,15 @@ view Landing(site: Site, prospect: Prospect) {
   >
     <span id="prospect-{site}" class="prospect">
       <b>"Hang it here"</b>
-      if prospect.meeting is some(meeting) and hand.held is some(twig) {
+      if trial.prospect.meeting is some(meeting) and hand.held is some(twig) {
         <span class="meeting">{words.meeting(meeting, twig.cycle)}</span>
       }
-      <span class={if prospect.fate.is_near(keeper.game.year()) { "doomed" } else { "lasting" }}>
-        {words.fate(prospect.fate, keeper.game.year())}
+      <span class={if @fate.is_near(keeper.game.year()) { "doomed" } else { "lasting" }}>
+        {words.fate(@fate, keeper.game.year())}
       </span>
+      if not trial.harmed.is_empty() {
+        <span class="harm">"Bad for the {words.listed(trial.harmed)}."</span>
+      }
     </span>
   </button>
 }

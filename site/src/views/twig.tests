@@ -23,6 +23,7 @@ test "a twig is picked up, shows what each wood would make of it, and is hung in
   expect tab.texts(css("#plot-2 .lasting")) == ["Lasts until year 131."]
   expect tab.texts(css("#plot-0 .doomed")) == ["Eaten up in year 21."]
   expect tab.texts(css("#plot-4 .meeting")) == ["Meets the 4s in year 21, making 9s."]
+  expect tab.texts(css(".harm")) == ["Bad for the 3s.", "Bad for the 4s."]
   tab.click("Hang it in Chestnut Dell")
   expect twigs_in(tab, 1).is_empty() and twigs_in(tab, 2) == ["5 40k"]
   expect is_empty_handed(tab)
