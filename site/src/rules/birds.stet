@@ -22,6 +22,9 @@ pub fn losses(swarms: [Size], birds: Flock) -> List<Int> {
     crowd == 0 or -crowd < lost * crowd - swarms[i] * meal < crowd
   }
 
+  // Company never costs a brood more than coming up alone would have.
+  claim every i, lost in result { lost <= min(swarms[i], birds * cicadas_per_bird) }
+
   total = swarms.sum()
   if total == 0 { return List.filled(swarms.size, 0) }
   eaten = min(total, appetite(birds))

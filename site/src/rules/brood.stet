@@ -13,7 +13,7 @@ pub fn Brood.due(self) -> Int { @laid + @cycle }
 pub fn headcount(broods: [Brood]) -> Int { broods.sum(brood => Int(brood.count)) }
 
 // How many of these were laid in that year with that cycle.
-pub fn cohort_size(broods: [Brood], cycle: Int, laid: Int) -> Int {
+pub spec fn cohort_size(broods: [Brood], cycle: Int, laid: Int) -> Int {
   broods.sum(brood => if brood.cycle == cycle and brood.laid == laid {
     Int(brood.count)
   } else {

@@ -44,7 +44,9 @@ pub fn Forest.pass_year(edit self) -> List<Summer> {
   claim @year == old @year + 1
   claim result.size == grove_count
   claim every site in 0..grove_count {
-    result[site].emerged == (old @groves)[site].broods.filter(brood => brood.due() == @year)
+    grove.keeps_time((old @groves)[site], result[site], @groves[site])
+      and grove.feeds_the_birds((old @groves)[site], result[site], @groves[site])
+      and grove.mates_at_home(result[site], @year)
   }
 
   var summers = List<Summer>()
@@ -58,6 +60,21 @@ pub fn Forest.pass_year(edit self) -> List<Summer> {
 pub fn Forest.carry(edit self, from: Site, to: Site, cycle: Cycle, share: Share) {
   claim if fails { identical(self, old self) }
   claim @year == old @year
+  claim if share == :all {
+    succeeds
+      == (from != to
+        and (old @groves)[to].wood is not none
+        and (old @groves)[from].broods.any(brood => brood.cycle == cycle and brood.laid == @year))
+  }
+
+  claim if share == :all and succeeds {
+    any twig in (old @groves)[from].broods {
+      twig.cycle == cycle
+        and twig.laid == @year
+        and cohort_size(@groves[to].broods, cycle, @year)
+          == cohort_size((old @groves)[to].broods, cycle, @year) + twig.count
+    }
+  }
 
   // No egg is lost, made up, or given another cycle or year on the way.
   claim every length: Int {

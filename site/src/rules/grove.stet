@@ -41,26 +41,35 @@ pub fn Grove.new(year: Int, wood: Wood?, take broods: List<Brood>) -> Grove {
 
 pub fn Grove.room(self) -> Size { @wood?.room(@year) else 0 }
 
+// Exactly the broods that were laid a cycle ago come up, and the rest wait on untouched.
+pub spec fn keeps_time(before: Grove, summer: Summer, after: Grove) -> Bool {
+  after.year == before.year + 1
+    and summer.emerged == before.broods.filter(brood => brood.laid + brood.cycle == after.year)
+    and after.broods
+      == before.broods.filter(brood => brood.laid + brood.cycle != after.year) + summer.clutches
+}
+
+// The birds eat their fill, or all that there is, and there are more of them after a feast.
+pub spec fn feeds_the_birds(before: Grove, summer: Summer, after: Grove) -> Bool {
+  appetite = before.birds * cicadas_per_bird
+  summer.birds == before.birds
+    and headcount(summer.survivors) == max(0, headcount(summer.emerged) - appetite)
+    and are_thinned_alike(summer.survivors, summer.emerged)
+    and (headcount(summer.emerged) < appetite or after.birds > before.birds)
+}
+
+// Every egg is this year's, and has parents that came up here this year and weren't eaten.
+pub spec fn mates_at_home(summer: Summer, year: Int) -> Bool {
+  are_left_of(summer.survivors, summer.emerged) and every clutch in summer.clutches {
+    clutch.laid == year and mating.has_parents_among(summer.survivors, clutch.cycle)
+  }
+}
+
 // Moves on to the next year, and plays out its summer.
 pub fn Grove.pass_year(edit self) -> Summer {
-  claim @year == old @year + 1
-
-  // Exactly the broods that were laid a cycle ago come up, and the rest wait on untouched.
-  claim result.emerged == (old @broods).filter(brood => brood.laid + brood.cycle == @year)
-  claim @broods
-    == (old @broods).filter(brood => brood.laid + brood.cycle != @year) + result.clutches
-
-  // The birds eat their fill, or all that there is.
-  claim result.birds == old @birds
-  claim headcount(result.survivors)
-    == max(0, headcount(result.emerged) - old @birds * cicadas_per_bird)
-  claim if headcount(result.emerged) >= old @birds * cicadas_per_bird { @birds > old @birds }
-
-  // Every egg is this year's, and has parents that came up here this year and weren't eaten.
-  claim are_left_of(result.survivors, result.emerged)
-  claim every clutch in result.clutches {
-    clutch.laid == @year and mating.has_parents_among(result.survivors, clutch.cycle)
-  }
+  claim keeps_time(old self, result, self)
+  claim feeds_the_birds(old self, result, self)
+  claim mates_at_home(result, @year)
 
   year = @year + 1
   emerged = @broods.filter(brood => brood.due() == year)
@@ -81,7 +90,7 @@ pub fn Grove.pass_year(edit self) -> Summer {
   summer
 }
 
-pub spec fn are_left_of(survivors: [Brood], emerged: [Brood]) -> Bool {
+spec fn are_left_of(survivors: [Brood], emerged: [Brood]) -> Bool {
   survivors.size == emerged.size and every i, left in survivors {
     left.cycle == emerged[i].cycle
       and left.laid == emerged[i].laid
@@ -89,16 +98,37 @@ pub spec fn are_left_of(survivors: [Brood], emerged: [Brood]) -> Bool {
   }
 }
 
+// Each brood has lost its share of all that were eaten, to within one insect.
+spec fn are_thinned_alike(survivors: [Brood], emerged: [Brood]) -> Bool {
+  crowd = headcount(emerged)
+  eaten = crowd - headcount(survivors)
+  survivors.size == emerged.size and every i, brood in emerged {
+    crowd == 0 or -crowd < (brood.count - survivors[i].count) * crowd - brood.count * eaten < crowd
+  }
+}
+
 // What is left of each brood once the birds have eaten.
 fn run_the_gauntlet(emerged: [Brood], flock: Flock) -> List<Brood> {
   claim are_left_of(result, emerged)
+  claim are_thinned_alike(result, emerged)
   claim headcount(result) == max(0, headcount(emerged) - flock * cicadas_per_bird)
 
-  losses = birds.losses(emerged.map(brood => brood.count), flock)
+  counts = emerged.map(brood => brood.count)
+  losses = birds.losses(counts, flock)
   var survivors = List<Brood>()
   for at, brood in emerged {
+    invariant survivors.size == at
+      and headcount(survivors) == headcount(emerged[..at]) - losses[..at].sum()
+    invariant every i, left in survivors {
+      left == Brood { ..emerged[i], count: left.count }
+        and left.count == emerged[i].count - losses[i]
+    }
+
     survivors.push(Brood { ..brood, count: brood.count - losses[at] })
   }
+
+  prove headcount(emerged) == counts.sum()
+  prove headcount(emerged) - headcount(survivors) == min(counts.sum(), flock * cicadas_per_bird)
 
   survivors
 }
@@ -114,6 +144,11 @@ pub Share is Json
 pub fn Grove.cut_twig(edit self, cycle: Cycle, share: Share) -> Brood? {
   claim identical(self, Grove { ..old self, broods: @broods })
   claim if result is none { identical(self, old self) }
+  claim if share == :all and result is some(twig) { (old @broods).has(twig) }
+  claim if share == :all {
+    (result is not none) == (old @broods).any(brood => brood.cycle == cycle and brood.laid == @year)
+  }
+
   claim if result is some(twig) {
     twig.cycle == cycle and twig.laid == @year and every length: Int {
       every laid: Int {

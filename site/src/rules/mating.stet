@@ -49,6 +49,9 @@ pub spec fn has_parents_among(adults: [Brood], child: Int) -> Bool {
 fn pairings_for(adults: [Brood], child: Cycle) -> Int {
   claim result >= 0
   claim if result > 0 { has_parents_among(adults, child) }
+  claim if adults is [only] {
+    result == if child == only.cycle { 2 * only.count * only.count } else { 0 }
+  }
 
   var pairings = 0
   for mother in adults {
@@ -71,11 +74,23 @@ pub fn lay_eggs(adults: [Brood], room: Size, year: Int) -> List<Brood> {
 
   claim if headcount(adults) < 2 or room == 0 { result.is_empty() }
 
+  // A brood that comes up alone lays all that it can, and all of its own cycle.
+  claim if adults is [only] and min(room, only.count / 2 * eggs_per_pair) >= smallest_clutch {
+    result.size == 1
+      and result[0].cycle == only.cycle
+      and result[0].count == min(room, only.count / 2 * eggs_per_pair)
+  }
+
   crowd = headcount(adults)
   var clutches = List<Brood>()
   if crowd < 2 { return clutches }
   eggs = min(room, crowd / 2 * eggs_per_pair)
   for cycle in shortest_cycle..=longest_cycle {
+    invariant if adults is [only] and eggs >= smallest_clutch {
+      clutches.size == (if cycle > only.cycle { 1 } else { 0 })
+        and every clutch in clutches { clutch.cycle == only.cycle and clutch.count == eggs }
+    }
+
     count = eggs * pairings_for(adults, cycle) / (2 * crowd * crowd)
     if count >= smallest_clutch { clutches.push(Brood { cycle, laid: year, count }) }
   }

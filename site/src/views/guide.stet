@@ -40,8 +40,8 @@ view Welcome() {
 
 view NextStep() {
   if advise(keeper.standings, keeper.living, keeper.forecast) is some(advice) {
-    <p><b>"Next: "</b> {advice.honor.task}
-      if advice.honor.cycle is not none {
+    <p>
+      <b>"Next: "</b> {advice.honor.task} if advice.honor.cycle is not none {
         <span class="muted">" That takes {chorus_size.with_commas()} that survive the birds."</span>
       }
     </p>
