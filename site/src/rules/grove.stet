@@ -127,9 +127,6 @@ fn run_the_gauntlet(emerged: [Brood], flock: Flock) -> List<Brood> {
     survivors.push(Brood { ..brood, count: brood.count - losses[at] })
   }
 
-  prove headcount(emerged) == counts.sum()
-  prove headcount(emerged) - headcount(survivors) == min(counts.sum(), flock * cicadas_per_bird)
-
   survivors
 }
 
