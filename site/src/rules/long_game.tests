@@ -6,6 +6,7 @@ import ./game { Deed, Entry, Journal, replay }
 import ./grove { Share }
 import ./honors
 import ./ledger { ledger_of }
+import ./outlook
 
 // Each is "year:plant:grove" or "year:share:cycle:from:to", with a grove's initial for its name.
 const moves = """
@@ -72,4 +73,10 @@ test "every honor can be earned" {
   expect standings.all(standing => standing.is_earned)
   expect standings.filter_map(standing => standing.year)
     == [28, 1, 1, 65, 55, 107, 298, 298, 107, 1000]
+}
+
+test "the thousand summers are on course only if eggs are foreseen that outlast them" {
+  game = replay(long_game_until(981)) else panic("the game can't be replayed")
+  expect honors.standings(game, []).last()?.year is none
+  expect honors.standings(game, outlook.forecast(game.forest)).last()?.year == 1000
 }

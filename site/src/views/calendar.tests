@@ -1,6 +1,7 @@
 import math { tau }
 import test_tabs { BrowserTab, TestColor, css, wait }
-import ./helpers { carry, color_in, open_game, pass_years, rgb, year_of }
+import ../rules/long_game { long_game_until }
+import ./helpers { carry, color_in, open_game, open_saved, pass_years, rgb, year_of }
 
 with test_tabs
 
@@ -113,4 +114,20 @@ test "turning back to before a cycle was bred unwinds the calendar from it" {
   tab.click("Undo")
   wait(3s)
   expect color_beside(tab, 3, 5.5, 0.0).a == 255
+}
+
+test "a year's bead is hollow until the year has come" {
+  tab = open_game()
+  pass_years(tab, 5)
+  wait(2s)
+  expect rgb(color_beside(tab, 7, -2.5, 0.0)) == (0x13, 0x1f, 0x21)
+  pass_years(tab, 1)
+  wait(2s)
+  expect rgb(color_beside(tab, 7, -2.5, 0.0)) == (0x5e, 0xc8, 0xe5)
+}
+
+test "collisions that don't fit in the list are counted" {
+  // Six are coming at this point in the long game.
+  tab = open_saved(long_game_until(22))
+  expect tab.count(css(".collisions li")) == 5 and tab.is_visible("And 1 more after those.")
 }

@@ -88,3 +88,16 @@ test "planting spends acorns, and a new wood takes twigs" {
   carry(tab, 5, "Beech Hill", "Far Oaks")
   expect twigs_in(tab, 5) == ["5 40k"]
 }
+
+test "each twig is picked up whole, and one that is too small can't be halved" {
+  tab = open_game()
+  for _ in 0..8 {
+    tab.click(fives)
+    expect tab.attribute("All", "aria-pressed") == "true"
+    tab.click("Half")
+    tab.click("Hang it in Chestnut Dell")
+  }
+
+  tab.click(fives)
+  expect twigs_in(tab, 1) == ["5 157"] and tab.is_disabled("Half")
+}
