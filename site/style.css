@@ -210,13 +210,9 @@ dialog h2 {
   }
 }
 
-.ledger {
-  --background: var(--panel);
-  max-height: 24rem;
-}
-
 .ledger th,
 .ledger td {
   height: auto;
   padding: 0.3rem 0.5rem;
+  background: var(--panel);
 }

@@ -44,7 +44,7 @@
 }
 
 .name {
-  font: 600 1.1rem var(--font-heading);
+  font: 600 1.02rem var(--font-heading);
 }
 
 .birds {
@@ -113,4 +113,10 @@ button.plant:hover {
 
 .harm {
   color: var(--faded);
+}
+
+@media (640px < width < 760px) {
+  .name {
+    font-size: 0.88rem;
+  }
 }

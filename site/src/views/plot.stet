@@ -14,6 +14,7 @@ const years_of_warning = 30
 
 pub view Plot(site: Site) {
   live grove = keeper.game.forest.groves[site]
+  live twigs = @grove.twigs()
   live birds = keeper.game.this_year().summers[site].birds
   live years_left = @grove.wood.map(wood => wood.falls() - @grove.year)
   live name = words.grove_name(site)
@@ -40,7 +41,7 @@ pub view Plot(site: Site) {
     </button>
     <div class="twigs">
       if not @is_flashing_by and not keeper.game.is_over() {
-        for eggs in @grove.twigs() key eggs.cycle { <Twig site={site} eggs={eggs}/> }
+        for eggs in @twigs key eggs.cycle { <Twig site={site} eggs={eggs} among={@twigs.size}/> }
       }
       if @grove.wood is none and not keeper.game.is_over() { <PlantButton site={site}/> }
     </div>

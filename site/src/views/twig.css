@@ -6,7 +6,7 @@
   align-items: center;
   width: auto;
   min-height: 0;
-  padding: 0.2rem 0.4rem 0.2rem 0.25rem;
+  padding: 0.2rem 0.35rem;
   border-radius: 0.9rem 0.25rem;
   box-shadow: 0 0 0 1.5px #1a1410, 0 3px 8px rgb(0 0 0 / 0.5);
   color: #1a1410;

@@ -14,7 +14,8 @@ const drag_threshold = 6.0
 
 data Press { pointer: Int, x: F64, y: F64 }
 
-pub view Twig(site: Site, eggs: Brood) {
+// The more twigs there are `among`, the less each one says, so that they all fit in the trees.
+pub view Twig(site: Site, eggs: Brood, among: Int) {
   var press: Press? = none
   var dragged_by: (F64, F64)? = none
 
@@ -75,10 +76,12 @@ pub view Twig(site: Site, eggs: Brood) {
     on.pointercancel={let_go(none)}
     on.click={toggle(event)}
   >
-    <Icon name={icons.leaf}/>
+    if among <= 2 { <Icon name={icons.leaf}/> }
     <b>"{eggs.cycle}"</b>
-    " "
-    <small>{words.roughly(eggs.count)}</small>
+    if among <= 10 {
+      " "
+      <small>{words.roughly(eggs.count)}</small>
+    }
   </button>
 }
 
