@@ -76,7 +76,7 @@ These hold for every forest, whenever the call returns. The claims are in site/s
 - One whole game, which earns every honor, ends with the same birds, broods and counts of swarms as
   in a separate program that was written from the same rules.
 
-No test listens to the sound, and none covers the setting for reduced motion.
+No test listens to the sound.
 
 ## The code
 

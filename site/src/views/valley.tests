@@ -66,3 +66,14 @@ test "a clearing says when there will be an acorn for it" {
   tab = open_saved(long_game_until(222))
   expect tab.texts(css("#plot-3 .plant")) == ["Acorn due in year 240"]
 }
+
+test "for someone who wants less motion, a brood goes straight to its place" {
+  tab = open_game()
+  tab.set_reduced_motion(true)
+  tab.reload()
+  tab.set_frame_rate(60)
+  wait(100ms)
+  pass_years(tab, 1)
+  wait(35ms)
+  expect is_blue_at(tab, 14.0) and not is_blue_at(tab, 49.0)
+}
