@@ -46,3 +46,9 @@ test "the eggs never outnumber the twigs, or four for each adult" (
   parents = swarms.map(((cycle, count)) => adults(cycle, Int(count)))
   expect headcount(lay_eggs(parents, Int(room), 1)) <= min(Int(room), 4 * headcount(parents))
 }
+
+test "the largest crowd that a keeper could gather is counted without overflow" {
+  // Every grove's eggs of every cycle have been carried to one wood, to come up in the same year.
+  crowd = every_cycle().map(cycle => adults(cycle, 6 * 40_000))
+  expect lay_eggs(crowd, 40_000, 1).size == 18
+}
