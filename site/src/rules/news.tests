@@ -39,3 +39,18 @@ test "a wood's fall is news for a year, or until it's replanted" {
   game.perform(:plant(4))
   expect news_in(left_bare).is_empty() and news_in(game).is_empty()
 }
+
+// The forest in year 13, when the 3s and 4s of Elm Ridge lay the last 7s that there will be.
+fn game_with_late_sevens() -> Game {
+  var game = Game()
+  game.wait_until(4)
+  game.perform(:carry(0, 4, 3, :half))
+  game.wait_until(13)
+  game
+}
+
+test "hybrids of a cycle that the forest already has can be its last chance" {
+  game = game_with_late_sevens()
+  expect count_of_cycle(game.forest.groves[4].twigs(), 7) == 9999
+  expect news_in(game) == News { failing: [7] }
+}
