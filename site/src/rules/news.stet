@@ -18,7 +18,29 @@ pub data News {
 
 pub fn News.is_empty(self) -> Bool { self == News {} }
 
+spec fn has_enough_eggs(year: Year, cycle: Cycle) -> Bool {
+  year.summers.sum(summer => count_of_cycle(summer.clutches, cycle)) >= 1500
+}
+
+// It has enough new eggs now, which are due by year 1,000, and won't again within its cycle.
+spec fn has_last_chance(game: Game, forecast: [Year], cycle: Cycle) -> Bool {
+  has_enough_eggs(game.this_year(), cycle)
+    and game.year() + cycle <= 1000
+    and every ahead, year in forecast { ahead >= cycle or not has_enough_eggs(year, cycle) }
+}
+
 pub fn news_of(game: Game, forecast: [Year]) -> News {
+  // No last chance goes by without a word.
+  claim every cycle: Cycle {
+    if not game.is_over() and has_last_chance(game, forecast, cycle) {
+      result.failing.has(cycle) or result.newborn.has(cycle)
+    }
+  }
+
+  // No alarm is false, and no cycle is named twice.
+  claim every cycle in result.failing { has_last_chance(game, forecast, cycle) }
+  claim every cycle in result.failing { not result.newborn.has(cycle) }
+
   if game.is_over() { return News {} }
   var fallen = List<Site>()
   for site in 0..grove_count {

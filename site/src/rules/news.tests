@@ -1,3 +1,6 @@
+import ./forest { Forest }
+import ./grove { Share }
+import ./long_game { long_game_until }
 import ./outlook { forecast }
 
 fn Game.wait_until(edit self, year: Int) {
@@ -53,4 +56,71 @@ test "hybrids of a cycle that the forest already has can be its last chance" {
   game = game_with_late_sevens()
   expect count_of_cycle(game.forest.groves[4].twigs(), 7) == 9999
   expect news_in(game) == News { failing: [7] }
+}
+
+fn eggs_in_twigs(forest: Forest, cycle: Cycle) -> Int {
+  forest.groves.sum(grove => count_of_cycle(grove.twigs(), cycle))
+}
+
+// This doesn't use the forecast or the history. It lets the years pass, and looks in the twigs.
+fn turns_out_to_be_last_chance(game: Game, cycle: Cycle) -> Bool {
+  if eggs_in_twigs(game.forest, cycle) < 1500 or game.year() + cycle > 1000 { return false }
+  var forest = copy game.forest
+  for _ in 0..cycle {
+    _ = forest.pass_year()
+    if eggs_in_twigs(forest, cycle) >= 1500 { return false }
+  }
+
+  true
+}
+
+fn expect_true_warnings(game: Game) {
+  news = news_in(game)
+  lost = every_cycle().filter(cycle => turns_out_to_be_last_chance(game, cycle))
+  expect news.failing == lost.filter(cycle => not news.newborn.has(cycle))
+}
+
+// Some years pass, and then one of the forest's twigs is carried, if it can be.
+data Turn { years: u8, twig: u8, to: Site, share: Share }
+
+fn Game.carry_some_twig(edit self, turn: Turn) {
+  var twigs = List<(Site, Cycle)>()
+  for site in 0..grove_count {
+    for twig in @forest.groves[site].twigs() { twigs.push((site, twig.cycle)) }
+  }
+
+  if twigs.is_empty() { return }
+  (from, cycle) = twigs[turn.twig % twigs.size]
+  @perform(:carry(from, turn.to, cycle, turn.share)) catch _ { return }
+}
+
+test "each year, and after each move, the warnings are of just the cycles that are then lost" (
+  turns: List<Turn>,
+) {
+  var game = Game()
+  for turn in turns {
+    for _ in 0..turn.years % 8 {
+      game.pass_year()
+      expect_true_warnings(game)
+    }
+
+    game.carry_some_twig(turn)
+    expect_true_warnings(game)
+  }
+}
+
+test "the warnings are true all through a game of a thousand years" {
+  var game = Game()
+  moves = long_game_until(1000).entries
+  while not game.is_over() {
+    expect_true_warnings(game)
+    for move in moves.filter(move => move.year == game.year()) {
+      game.perform(move.deed)
+      expect_true_warnings(game)
+    }
+
+    game.pass_year()
+  }
+
+  expect game.year() == 1000
 }
