@@ -42,6 +42,12 @@ The first three are the brief's. The numbers, and the rest, are this page's own 
    outside 2 to 19, and clutches of under 100, never hatch.
 6. A wood takes 20 years to grow and falls at 220. You start with two acorns, and get another every
    40 years.
+7. A cycle has its last chance in a year when the forest has at least 1,500 new eggs of it, whoever
+   their parents were, and, if you do nothing more, none of the next years, as many as its cycle,
+   will have that many. There's no warning for eggs that are due after year 1,000.
+8. At a last chance the strip names the cycle, its twigs are marked, and the years stop, unless
+   "Pause for news" is off. While the strip announces a cycle as a new hybrid, it doesn't also name
+   it under "Last chance". After each move, the warning follows the new forecast.
 
 Nothing is left to chance, so the forecast, which sees 140 years ahead, is exact.
 
@@ -64,12 +70,17 @@ These hold for every forest, whenever the call returns. The claims are in site/s
   move that is refused changes nothing.
 - Planting succeeds just when there's a clearing and an acorn. It costs one, and disturbs no brood.
 - A game never goes past year 1,000.
+- Until the game ends, the news names every cycle that has its last chance, either as that or as a
+  new hybrid, and never as both. It gives no other cycle a last chance. This is proved of the
+  function that reads the year's eggs and the forecast. That those are right, that a hybrid is
+  really new, and that the page shows the news and stops for it, are only tested.
 
 ## What's only tested
 
 - How many of each hybrid a collision gives, and that it gives any. How much a flock grows or
   shrinks by, how a wood ages, and that half a twig is half.
-- The forecast, the news, the advice, the honors and the table of cycles.
+- The forecast, the news of hybrids and fallen woods, the advice, the honors and the table of
+  cycles.
 - Saving, Undo, turning back, and two tabs that share a forest.
 - What the page shows, and its controls. Page tests read back its figures and lists, and sample the
   canvases' pixels.

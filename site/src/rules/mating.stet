@@ -31,6 +31,8 @@ pub fn hybrids(mother: Cycle, father: Cycle) -> List<Cycle> {
 }
 
 pub fn every_cycle() -> List<Cycle> {
+  claim every cycle: Cycle { result.has(cycle) }
+
   var cycles = List<Cycle>()
   for cycle in shortest_cycle..=longest_cycle { cycles.push(cycle) }
   cycles

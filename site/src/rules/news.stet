@@ -10,7 +10,8 @@ const worth_saving = 1500
 pub data News {
   // Hybrids of a cycle that the forest is otherwise without, still hanging where they were laid.
   newborn: List<Cycle> = [],
-  // Cycles that won't lay a clutch worth saving again, if their twigs are left where they are.
+  // Other cycles with eggs worth saving, that won't have as many again within their cycle if the
+  // keeper does nothing more.
   failing: List<Cycle> = [],
   // Woods that fell this year, and haven't been replanted.
   fallen: List<Site> = [],
@@ -22,11 +23,15 @@ spec fn has_enough_eggs(year: Year, cycle: Cycle) -> Bool {
   year.summers.sum(summer => count_of_cycle(summer.clutches, cycle)) >= 1500
 }
 
+spec fn falls_short(forecast: [Year], cycle: Cycle) -> Bool {
+  every ahead, year in forecast { ahead >= cycle or not has_enough_eggs(year, cycle) }
+}
+
 // It has enough new eggs now, which are due by year 1,000, and won't again within its cycle.
 spec fn has_last_chance(game: Game, forecast: [Year], cycle: Cycle) -> Bool {
   has_enough_eggs(game.this_year(), cycle)
     and game.year() + cycle <= 1000
-    and every ahead, year in forecast { ahead >= cycle or not has_enough_eggs(year, cycle) }
+    and falls_short(forecast, cycle)
 }
 
 pub fn news_of(game: Game, forecast: [Year]) -> News {
@@ -48,11 +53,10 @@ pub fn news_of(game: Game, forecast: [Year]) -> News {
   }
 
   laid = every_cycle().filter(cycle => eggs_of(game.this_year(), cycle) >= worth_saving)
-  News {
-    newborn: laid.filter(cycle => is_newborn(game, cycle)),
-    failing: laid.filter(cycle => is_failing(game.this_year(), forecast, cycle)),
-    fallen,
-  }
+  newborn = laid.filter(cycle => is_newborn(game, cycle))
+  failing =
+    laid.filter(cycle => not newborn.has(cycle) and is_failing(game.year(), forecast, cycle))
+  News { newborn, failing, fallen }
 }
 
 fn eggs_of(year: Year, cycle: Cycle) -> Int {
@@ -76,9 +80,10 @@ fn is_newborn(game: Game, cycle: Cycle) -> Bool {
 }
 
 // Every brood of a cycle comes up within that many years, so there's no need to look further.
-fn is_failing(now: Year, forecast: [Year], cycle: Cycle) -> Bool {
-  came_up(now, cycle)
-    and now.number + cycle <= last_year
+fn is_failing(this_year: Int, forecast: [Year], cycle: Cycle) -> Bool {
+  claim result == (this_year + cycle <= 1000 and falls_short(forecast, cycle))
+
+  this_year + cycle <= last_year
     and forecast.first_items(cycle).all(year => eggs_of(year, cycle) < worth_saving)
 }
 
