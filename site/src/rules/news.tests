@@ -58,6 +58,38 @@ test "hybrids of a cycle that the forest already has can be its last chance" {
   expect news_in(game) == News { failing: [7] }
 }
 
+test "eggs that are saved at their last chance go on to lay" {
+  var game = game_with_late_sevens()
+  game.perform(:carry(4, 2, 7, :all))
+  expect news_in(game).is_empty()
+  game.wait_until(20)
+  expect count_of_cycle(game.forest.groves[2].twigs(), 7) == 35_992
+}
+
+test "doomed eggs aren't a last chance if their cycle will lay elsewhere" {
+  var game = Game()
+  game.wait_until(4)
+  game.perform(:carry(0, 4, 3, :half))
+  game.wait_until(7)
+  game.perform(:carry(0, 2, 7, :all))
+  game.wait_until(13)
+  expect count_of_cycle(game.forest.groves[4].twigs(), 7) == 9999 and news_in(game).is_empty()
+  game.pass_year()
+  expect count_of_cycle(game.forest.groves[2].twigs(), 7) == 31_552
+}
+
+test "new hybrids get their warning once they have been carried, if they're still lost" {
+  // Left in Alder Hollow, they're all eaten in year 14.
+  var game = Game()
+  game.wait_until(7)
+  expect turns_out_to_be_last_chance(game, 7) and news_in(game) == News { newborn: [7] }
+
+  // The sixteenth that stays in Chestnut Dell is too few to get past its birds.
+  game.perform(:carry(0, 2, 7, :half))
+  for _ in 0..3 { game.perform(:carry(2, 0, 7, :half)) }
+  expect news_in(game) == News { failing: [7] }
+}
+
 fn eggs_in_twigs(forest: Forest, cycle: Cycle) -> Int {
   forest.groves.sum(grove => count_of_cycle(grove.twigs(), cycle))
 }

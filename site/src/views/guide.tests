@@ -1,6 +1,6 @@
 import test_tabs { BrowserTab, css, wait }
 import ../rules/game { Entry, Journal }
-import ./helpers { open_saved, year_of }
+import ./helpers { carry, open_game, open_saved, year_of }
 
 with test_tabs
 
@@ -24,4 +24,53 @@ test "Play stops for a cycle's last eggs, though their parents were of other cyc
   expect play(tab) == 7 and headlines(tab) == ["Hybrid 7s are in the twigs."]
   expect play(tab) == 13 and headlines(tab) == ["Last chance for the 7s."]
   expect marked_twigs(tab) == ["7 10k"]
+}
+
+fn open_at_the_last_sevens() -> BrowserTab {
+  open_saved(Journal { year: 13, entries: [threes_to_elm_ridge] })
+}
+
+test "the warning goes when a move saves the cycle, and comes back if that is undone" {
+  tab = open_at_the_last_sevens()
+  carry(tab, 7, "Elm Ridge", "Chestnut Dell")
+  expect headlines(tab) == ["Next:"] and marked_twigs(tab).is_empty()
+  tab.click("Undo")
+  expect headlines(tab) == ["Last chance for the 7s."]
+  tab.click("Redo")
+  expect play(tab) == 16 and headlines(tab) == ["Last chance for the 3s."]
+}
+
+test "the warning stays after a move that doesn't save the cycle" {
+  tab = open_at_the_last_sevens()
+  carry(tab, 7, "Elm Ridge", "Alder Hollow")
+  expect headlines(tab) == ["Last chance for the 7s."] and marked_twigs(tab) == ["7 10k"]
+}
+
+test "a last chance for hybrids is named along with the others" {
+  tab = open_saved(Journal { year: 13, entries: [Entry { year: 5, deed: :carry(4, 0, 4, :all) }] })
+  expect headlines(tab) == ["Last chance for the 3s, 4s and 7s."]
+}
+
+test "Play runs past eggs whose cycle will lay again in another grove" {
+  sevens_to_chestnut_dell = Entry { year: 7, deed: :carry(0, 2, 7, :all) }
+  tab = open_saved(Journal { year: 7, entries: [threes_to_elm_ridge, sevens_to_chestnut_dell] })
+  expect play(tab) == 16
+}
+
+test "a forest that is left alone stops for each piece of news, and for nothing else" {
+  set_time_limit(2m)
+  tab = open_game()
+  expect play(tab) == 7 and headlines(tab) == ["Hybrid 7s are in the twigs."]
+  expect play(tab) == 19 and headlines(tab) == ["Last chance for the 3s."]
+  expect play(tab) == 61 and headlines(tab) == ["Last chance for the 4s."]
+  expect play(tab) == 90 and headlines(tab) == ["The wood at Elm Ridge has fallen."]
+  expect play(tab) == 121 and headlines(tab) == ["Last chance for the 5s."]
+  expect play(tab) == 126 and headlines(tab) == ["The forest fell silent in year 126."]
+}
+
+test "a run to a later year stops at a last chance on the way" {
+  tab = open_saved(Journal { year: 11, entries: [threes_to_elm_ridge] })
+  tab.click("Run to year 14, for the 7s")
+  wait(2s)
+  expect year_of(tab) == 13 and headlines(tab) == ["Last chance for the 7s."]
 }
