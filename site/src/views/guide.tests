@@ -74,3 +74,19 @@ test "a run to a later year stops at a last chance on the way" {
   wait(2s)
   expect year_of(tab) == 13 and headlines(tab) == ["Last chance for the 7s."]
 }
+
+fn toggle_pause_for_news(tab: BrowserTab) {
+  tab.click("More")
+  tab.click("Pause for news")
+  tab.press("escape")
+}
+
+test "turning on Pause for news stops the years in a last chance that they were running through" {
+  tab = open_saved(Journal { year: 12, entries: [threes_to_elm_ridge] })
+  toggle_pause_for_news(tab)
+  tab.click("Play")
+  expect year_of(tab) == 13 and tab.is_visible("Pause")
+  toggle_pause_for_news(tab)
+  wait(2s)
+  expect year_of(tab) == 13 and headlines(tab) == ["Last chance for the 7s."]
+}
