@@ -19,6 +19,9 @@ var run: Run? = none
 pub live is_running = @run is not none
 pub live speed = if @run is some(:hurrying_to(_)) { Pace.swift } else { @pace }
 
+// Whatever has just happened, the years aren't left running in one that has news to stop for.
+tested claim if @is_running and @pauses_for_news { keeper.news.is_empty() }
+
 pub fn pause() { @run = none }
 
 pub fn toggle() {
