@@ -43,7 +43,14 @@ pub fn hurry_to_next_emergence() {
 
 pub fn choose_pace(chosen: Pace) { @pace = chosen }
 
-pub fn set_pauses_for_news(is_on: Bool) { @pauses_for_news = is_on }
+pub fn set_pauses_for_news(is_on: Bool) {
+  @pauses_for_news = is_on
+  pause_for_any_news()
+}
+
+fn pause_for_any_news() {
+  if @pauses_for_news and not keeper.news.is_empty() { pause() }
+}
 
 // The first year passes at once, so that a press is always answered.
 fn start(chosen: Run) {
@@ -54,8 +61,8 @@ fn start(chosen: Run) {
 fn tick() {
   keeper.pass_year()
   has_arrived = @run is some(:hurrying_to(year)) and keeper.game.year() >= year
-  has_news = @pauses_for_news and not keeper.news.is_empty()
-  if has_arrived or has_news or keeper.game.is_over() { pause() }
+  if has_arrived or keeper.game.is_over() { pause() }
+  pause_for_any_news()
 }
 
 // It goes by frames, so the forest waits while its tab is hidden.
