@@ -72,8 +72,9 @@ These hold for every forest, whenever the call returns. The claims are in site/s
 - A game never goes past year 1,000.
 - Until the game ends, the news names every cycle that has its last chance, either as that or as a
   new hybrid, and never as both. It gives no other cycle a last chance. This is proved of the
-  function that reads the year's eggs and the forecast. That those are right, that a hybrid is
-  really new, and that the page shows the news and stops for it, are only tested.
+  function that reads the year's eggs and the forecast. That those are right, that a grove's eggs
+  of one cycle are rightly counted, that a hybrid is really new, and that the page shows the news
+  and stops for it, are only tested.
 
 ## What's only tested
 
