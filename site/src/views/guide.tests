@@ -1,6 +1,6 @@
 import test_tabs { BrowserTab, css, wait }
 import ../rules/game { Entry, Journal }
-import ./helpers { carry, open_game, open_saved, year_of }
+import ./helpers { carry, open_game, open_saved, pass_years, year_of }
 
 with test_tabs
 
@@ -89,4 +89,20 @@ test "turning on Pause for news stops the years in a last chance that they were 
   toggle_pause_for_news(tab)
   wait(2s)
   expect year_of(tab) == 13 and headlines(tab) == ["Last chance for the 7s."]
+}
+
+const warning = "If you do nothing, those in the forest won't lay again."
+const cross_threes_and_fours = "Carry twigs so that the 3s and 4s come up together."
+
+// The line under the honor that the strip suggests.
+fn hint(tab: BrowserTab) -> Text { tab.texts(css(".guide p.muted")).join("\n") }
+
+test "hybrids that are left to be eaten get a warning, and the parents to cross for more" {
+  tab = open_saved(Journal { year: 8 })
+  for _ in 8..=13 {
+    expect hint(tab) == "{warning} {cross_threes_and_fours}"
+    pass_years(tab, 1)
+  }
+
+  expect year_of(tab) == 14 and hint(tab) == cross_threes_and_fours
 }
