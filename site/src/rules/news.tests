@@ -1,6 +1,4 @@
-import ./forest { Forest }
-import ./grove { Share }
-import ./long_game { long_game_until }
+import ./helpers { Turn, eggs_in_twigs, play_long_game, play_turns }
 import ./outlook { forecast }
 
 fn Game.wait_until(edit self, year: Int) {
@@ -90,10 +88,6 @@ test "new hybrids get their warning once they have been carried, if they're stil
   expect news_in(game) == News { failing: [7] }
 }
 
-fn eggs_in_twigs(forest: Forest, cycle: Cycle) -> Int {
-  forest.groves.sum(grove => count_of_cycle(grove.twigs(), cycle))
-}
-
 // This doesn't use the forecast or the history. It lets the years pass, and looks in the twigs.
 fn turns_out_to_be_last_chance(game: Game, cycle: Cycle) -> Bool {
   if eggs_in_twigs(game.forest, cycle) < 1500 or game.year() + cycle > 1000 { return false }
@@ -112,47 +106,12 @@ fn expect_true_warnings(game: Game) {
   expect news.failing == lost.filter(cycle => not news.newborn.has(cycle))
 }
 
-// Some years pass, and then one of the forest's twigs is carried, if it can be.
-data Turn { years: u8, twig: u8, to: Site, share: Share }
-
-fn Game.carry_some_twig(edit self, turn: Turn) {
-  var twigs = List<(Site, Cycle)>()
-  for site in 0..grove_count {
-    for twig in @forest.groves[site].twigs() { twigs.push((site, twig.cycle)) }
-  }
-
-  if twigs.is_empty() { return }
-  (from, cycle) = twigs[turn.twig % twigs.size]
-  @perform(:carry(from, turn.to, cycle, turn.share)) catch _ { return }
-}
-
 test "each year, and after each move, the warnings are of just the cycles that are then lost" (
   turns: List<Turn>,
 ) {
-  var game = Game()
-  for turn in turns {
-    for _ in 0..turn.years % 8 {
-      game.pass_year()
-      expect_true_warnings(game)
-    }
-
-    game.carry_some_twig(turn)
-    expect_true_warnings(game)
-  }
+  play_turns(turns, expect_true_warnings)
 }
 
 test "the warnings are true all through a game of a thousand years" {
-  var game = Game()
-  moves = long_game_until(1000).entries
-  while not game.is_over() {
-    expect_true_warnings(game)
-    for move in moves.filter(move => move.year == game.year()) {
-      game.perform(move.deed)
-      expect_true_warnings(game)
-    }
-
-    game.pass_year()
-  }
-
-  expect game.year() == 1000
+  play_long_game(expect_true_warnings)
 }
