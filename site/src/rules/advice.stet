@@ -16,9 +16,27 @@ pub type Hint =
 
 pub data Advice { honor: Honor, hint: Hint }
 
+// One of the next years, as many as the cycle, has new eggs of it. A forecast begins with next
+// year, and never goes past year 1,000.
+spec fn will_lay_again(forecast: [Year], cycle: Cycle) -> Bool {
+  any ahead, year in forecast {
+    ahead < cycle and any summer in year.summers {
+      any clutch in summer.clutches { clutch.cycle == cycle and clutch.count > 0 }
+    }
+  }
+}
+
 // It's about the first honor that the keeper isn't yet on course for, passing over any cycle that
 // can't be bred yet while there's another that can.
 pub fn advise(standings: [Standing], living: [Cycle], forecast: [Year]) -> Advice? {
+  // A keeper is told to wait for a cycle to lay just when it's in the forest, and will.
+  claim if result is some(advice) {
+    (advice.hint == :shelter)
+      == (advice.honor.cycle is some(cycle)
+        and living.has(cycle)
+        and will_lay_again(forecast, cycle))
+  }
+
   coming = outlook.collisions(forecast)
   open = standings.filter(standing => standing.year is none).map(standing => Advice {
     honor: standing.honor,

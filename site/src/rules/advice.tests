@@ -1,4 +1,6 @@
 import ./game { Game }
+import ./helpers { Turn, eggs_in_twigs, play_long_game, play_turns }
+import ./ledger { ledger_of }
 
 fn open_honors(wanted: [Honor]) -> List<Standing> {
   wanted.map(honor => Standing { honor, year: none, is_earned: false })
@@ -25,4 +27,41 @@ test "a cycle that can't be bred yet gives way only to one that can" {
 
 test "there's no advice for a keeper who is on course for everything" {
   expect advise([Standing { honor: :sevens, year: 21, is_earned: false }], [7], []) is none
+}
+
+fn is_in_the_forest(game: Game, cycle: Cycle) -> Bool {
+  game.forest.groves.any(grove => grove.broods.any(brood => brood.cycle == cycle))
+}
+
+// This doesn't use the forecast. It lets the years pass, and looks in the twigs.
+fn turns_out_to_lay_again(game: Game, cycle: Cycle) -> Bool {
+  var forest = copy game.forest
+  for _ in 0..min(cycle, 1000 - game.year()) {
+    _ = forest.pass_year()
+    if eggs_in_twigs(forest, cycle) > 0 { return true }
+  }
+
+  false
+}
+
+// It asks about every chorus, whichever one the strip would suggest.
+fn expect_true_advice(game: Game) {
+  living = ledger_of(game).filter(lineage => lineage.is_living()).map(lineage => lineage.cycle)
+  forecast = outlook.forecast(game.forest)
+  for honor in Honor.all {
+    cycle = honor.cycle else continue
+    advice = advise(open_honors([honor]), living, forecast) else panic("there's no advice")
+    (is_here, lays) = (is_in_the_forest(game, cycle), turns_out_to_lay_again(game, cycle))
+    expect (advice.hint == :shelter) == (is_here and lays)
+  }
+}
+
+test "each year, and after each move, the advice agrees with what then happens" (
+  turns: List<Turn>,
+) {
+  play_turns(turns, expect_true_advice)
+}
+
+test "the advice is true all through a game of a thousand years" {
+  play_long_game(expect_true_advice)
 }
