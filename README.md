@@ -48,6 +48,14 @@ The first three are the brief's. The numbers, and the rest, are this page's own 
 8. At a last chance the strip names the cycle, its twigs are marked, and the years stop, unless
    "Pause for news" is off. While the strip announces a cycle as a new hybrid, it doesn't also name
    it under "Last chance". After each move, the warning follows the new forecast.
+9. A cycle will lay again if, when you do nothing more, one of the next years, as many as its cycle
+   and none past 1,000, has any new eggs of it, whoever their parents are. This year's don't count.
+10. When the strip suggests a chorus of a cycle that the forest is without, it says how to breed it:
+    the coming collision, else the parents to cross, else that no two living cycles make it. If the
+    forest has the cycle and it will lay again, the strip says to carry a twig when it does. If it
+    won't, the strip says "If you do nothing, those in the forest won't lay again", and then how to
+    breed it. Such a cycle is still suggested, and still counts as a parent, while any of it lives.
+    After each move, the advice follows the new forecast.
 
 Nothing is left to chance, so the forecast, which sees 140 years ahead, is exact.
 

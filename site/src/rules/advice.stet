@@ -8,11 +8,15 @@ import ./outlook { Collision }
 pub type Hint =
   // The honor's own words say it all.
   | plain
-  // The cycle is in the forest, but won't become a chorus where it is.
+  // The cycle is in the forest and will lay again, but won't become a chorus where it is.
   | shelter
-  | await_birth(Collision)
-  | cross(pairs: List<(Cycle, Cycle)>)
-  | out_of_reach
+  // The cycle is in the forest, but won't lay again.
+  | breed_more(Breeding)
+  // The forest is without the cycle.
+  | breed(Breeding)
+
+// How to come by eggs of a cycle from parents of others.
+pub type Breeding = await_birth(Collision) | cross(pairs: List<(Cycle, Cycle)>) | out_of_reach
 
 pub data Advice { honor: Honor, hint: Hint }
 
@@ -26,32 +30,42 @@ spec fn will_lay_again(forecast: [Year], cycle: Cycle) -> Bool {
   }
 }
 
+// A cycle that's in the forest is waited for if it will lay again, and warned of if it won't. No
+// other is waited for or warned of.
+spec fn is_truthful(hint: Hint, honor: Honor, living: [Cycle], forecast: [Year]) -> Bool {
+  cycle = honor.cycle else return hint == :plain
+  if not living.has(cycle) { return hint is :breed(_) }
+  if will_lay_again(forecast, cycle) { hint == :shelter } else { hint is :breed_more(_) }
+}
+
 // It's about the first honor that the keeper isn't yet on course for, passing over any cycle that
-// can't be bred yet while there's another that can.
+// the forest is without and can't breed yet, while there's another that it has or can breed.
 pub fn advise(standings: [Standing], living: [Cycle], forecast: [Year]) -> Advice? {
-  // A keeper is told to wait for a cycle to lay just when it's in the forest, and will.
-  claim if result is some(advice) {
-    (advice.hint == :shelter)
-      == (advice.honor.cycle is some(cycle)
-        and living.has(cycle)
-        and will_lay_again(forecast, cycle))
-  }
+  claim if result is some(advice) { is_truthful(advice.hint, advice.honor, living, forecast) }
 
   coming = outlook.collisions(forecast)
   open = standings.filter(standing => standing.year is none).map(standing => Advice {
     honor: standing.honor,
-    hint: hint_for(standing.honor, living, coming),
+    hint: hint_for(standing.honor, living, forecast, coming),
   })
 
   first = try open.first()
-  if first.hint != :out_of_reach { return first }
-  open.first_where(advice => advice.honor.cycle is not none and advice.hint != :out_of_reach)
-    else first
+  if first.hint != :breed(:out_of_reach) { return first }
+  open.first_where(
+    advice => advice.honor.cycle is not none and advice.hint != :breed(:out_of_reach)
+  ) else first
 }
 
-fn hint_for(honor: Honor, living: [Cycle], coming: [Collision]) -> Hint {
+fn hint_for(honor: Honor, living: [Cycle], forecast: [Year], coming: [Collision]) -> Hint {
+  claim is_truthful(result, honor, living, forecast)
+
   wanted = honor.cycle else return :plain
-  if living.has(wanted) { return :shelter }
+  if not living.has(wanted) { return :breed(how_to_breed(wanted, living, coming)) }
+  if forecast.first_items(wanted).any(year => year.eggs_of(wanted) > 0) { return :shelter }
+  :breed_more(how_to_breed(wanted, living, coming))
+}
+
+fn how_to_breed(wanted: Cycle, living: [Cycle], coming: [Collision]) -> Breeding {
   if coming.first_where(collision => collision.hybrids.has(wanted)) is some(collision) {
     return :await_birth(collision)
   }

@@ -1,4 +1,6 @@
+import ./brood { Brood }
 import ./game { Game }
+import ./grove { Summer }
 import ./helpers { Turn, eggs_in_twigs, play_long_game, play_turns }
 import ./ledger { ledger_of }
 
@@ -8,21 +10,44 @@ fn open_honors(wanted: [Honor]) -> List<Standing> {
 
 test "a new keeper is told of the 7s that are on their way" {
   expect advise(open_honors(Honor.all), [3, 4, 5], outlook.forecast(Game().forest))?.hint
-    == :await_birth(Collision { year: 7, site: 0, cycles: [3, 4], hybrids: [7] })
+    == :breed(:await_birth(Collision { year: 7, site: 0, cycles: [3, 4], hybrids: [7] }))
 }
 
 test "a cycle can be bred from a sum or a difference of living ones" {
-  expect advise(open_honors([:elevens]), [2, 4, 7, 13], [])?.hint == :cross([(4, 7), (2, 13)])
+  expect advise(open_honors([:elevens]), [2, 4, 7, 13], [])?.hint
+    == :breed(:cross([(4, 7), (2, 13)]))
 }
 
-test "a cycle that is already in the forest needs shelter" {
-  expect advise(open_honors([:elevens]), [4, 7, 11], [])?.hint == :shelter
+// Quiet years from year 2 on, until one in which the fewest 11s that fill a twig are laid.
+fn elevens_laid_in(years_ahead: Int) -> List<Year> {
+  laid = 1 + years_ahead
+  summer = Summer {
+    birds: 40,
+    room: 40_000,
+    emerged: [],
+    survivors: [],
+    clutches: [Brood { cycle: 11, laid, count: 100 }],
+  }
+
+  List.filled_by(years_ahead - 1, at => Year { number: at + 2, summers: [] })
+    + [Year { number: laid, summers: [summer] }]
+}
+
+test "a cycle that is already in the forest needs shelter, if it lays within its cycle" {
+  expect advise(open_honors([:elevens]), [4, 7, 11], elevens_laid_in(each(1, 11)))?.hint == :shelter
+}
+
+test "a cycle that won't lay within its cycle has to be bred again" {
+  for forecast in [elevens_laid_in(12), []] {
+    expect advise(open_honors([:elevens]), [4, 7, 11], forecast)?.hint
+      == :breed_more(:cross([(4, 7)]))
+  }
 }
 
 test "a cycle that can't be bred yet gives way only to one that can" {
   wanted = open_honors([:elevens, :thirteens, :millennium])
-  expect advise(wanted, [4, 9], []) == Advice { honor: :thirteens, hint: :cross([(4, 9)]) }
-  expect advise(wanted, [4, 5], []) == Advice { honor: :elevens, hint: :out_of_reach }
+  expect advise(wanted, [4, 9], []) == Advice { honor: :thirteens, hint: :breed(:cross([(4, 9)])) }
+  expect advise(wanted, [4, 5], []) == Advice { honor: :elevens, hint: :breed(:out_of_reach) }
 }
 
 test "there's no advice for a keeper who is on course for everything" {
@@ -53,6 +78,7 @@ fn expect_true_advice(game: Game) {
     advice = advise(open_honors([honor]), living, forecast) else panic("there's no advice")
     (is_here, lays) = (is_in_the_forest(game, cycle), turns_out_to_lay_again(game, cycle))
     expect (advice.hint == :shelter) == (is_here and lays)
+    expect (advice.hint is :breed_more(_)) == (is_here and not lays)
   }
 }
 

@@ -1,7 +1,7 @@
 // A keeper's thousand years. Nothing in them is left to chance, so a short journal of what the
 // keeper did is enough to save a game, or to turn it back to any earlier year.
 import json { Json }
-import ./brood { Cycle }
+import ./brood { Cycle, count_of_cycle }
 import ./forest { Forest, Site }
 import ./grove { Share, Summer }
 
@@ -19,6 +19,11 @@ pub Journal is Json
 pub data Year { number: Int, summers: List<Summer> }
 
 pub fn Year.has_emergence(self) -> Bool { @summers.any(summer => not summer.emerged.is_empty()) }
+
+// The new eggs of a cycle in the whole forest, whoever their parents were.
+pub fn Year.eggs_of(self, cycle: Cycle) -> Int {
+  @summers.sum(summer => count_of_cycle(summer.clutches, cycle))
+}
 
 pub type Game {
   pub readonly forest: Forest,

@@ -52,15 +52,11 @@ pub fn news_of(game: Game, forecast: [Year]) -> News {
     if has_just_fallen(game, site) { fallen.push(site) }
   }
 
-  laid = every_cycle().filter(cycle => eggs_of(game.this_year(), cycle) >= worth_saving)
+  laid = every_cycle().filter(cycle => game.this_year().eggs_of(cycle) >= worth_saving)
   newborn = laid.filter(cycle => is_newborn(game, cycle))
   failing =
     laid.filter(cycle => not newborn.has(cycle) and is_failing(game.year(), forecast, cycle))
   News { newborn, failing, fallen }
-}
-
-fn eggs_of(year: Year, cycle: Cycle) -> Int {
-  year.summers.sum(summer => count_of_cycle(summer.clutches, cycle))
 }
 
 fn came_up(year: Year, cycle: Cycle) -> Bool {
@@ -84,7 +80,7 @@ fn is_failing(this_year: Int, forecast: [Year], cycle: Cycle) -> Bool {
   claim result == (this_year + cycle <= 1000 and falls_short(forecast, cycle))
 
   this_year + cycle <= last_year
-    and forecast.first_items(cycle).all(year => eggs_of(year, cycle) < worth_saving)
+    and forecast.first_items(cycle).all(year => year.eggs_of(cycle) < worth_saving)
 }
 
 fn has_just_fallen(game: Game, site: Site) -> Bool {
@@ -97,6 +93,6 @@ fn has_just_fallen(game: Game, site: Site) -> Bool {
 // The latest year in which enough eggs were laid to start again from.
 pub fn last_chance(game: Game) -> Int? {
   game.history.last_where(
-    year => every_cycle().any(cycle => eggs_of(year, cycle) >= worth_saving)
+    year => every_cycle().any(cycle => year.eggs_of(cycle) >= worth_saving)
   )?.number
 }

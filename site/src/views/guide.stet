@@ -1,5 +1,5 @@
 // The strip above the valley, which says what needs the keeper now.
-import ../rules/advice { Hint, advise }
+import ../rules/advice { Breeding, Hint, advise }
 import ../rules/honors { chorus_size }
 import ../state/hand
 import ../state/keeper
@@ -56,6 +56,14 @@ fn describe(hint: Hint) -> Text {
     :plain => ""
     :shelter =>
       "They're in the forest. When they next lay, carry a twig to a wood that has few birds."
+    :breed_more(breeding) =>
+      "If you do nothing, those in the forest won't lay again. {describe_breeding(breeding)}"
+    :breed(breeding) => describe_breeding(breeding)
+  }
+}
+
+fn describe_breeding(breeding: Breeding) -> Text {
+  match breeding {
     :await_birth(collision) => "Their first eggs will be laid in {words.grove_name(collision.site)} in year {collision.year}."
     :cross(pairs) => {
       choices = pairs.first_items(3).map(((mother, father)) => "the {mother}s and {father}s")
