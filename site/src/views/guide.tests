@@ -106,3 +106,9 @@ test "hybrids that are left to be eaten get a warning, and the parents to cross 
 
   expect year_of(tab) == 14 and hint(tab) == cross_threes_and_fours
 }
+
+test "a collision that brings a cycle back lays its next eggs, and not its first" {
+  threes_follow = Entry { year: 13, deed: :carry(0, 4, 3, :all) }
+  tab = open_saved(Journal { year: 14, entries: [threes_follow] })
+  expect hint(tab) == "Their next eggs will be laid in Elm Ridge in year 25."
+}
