@@ -16,7 +16,11 @@ pub type Hint =
   | breed(Breeding)
 
 // How to come by eggs of a cycle from parents of others.
-pub type Breeding = await_birth(Collision) | cross(pairs: List<(Cycle, Cycle)>) | out_of_reach
+pub type Breeding =
+  // `is_first` means that the forest has never had the cycle.
+  | await_birth(collision: Collision, is_first: Bool)
+  | cross(pairs: List<(Cycle, Cycle)>)
+  | out_of_reach
 
 pub data Advice { honor: Honor, hint: Hint }
 
@@ -38,10 +42,25 @@ spec fn is_truthful(hint: Hint, honor: Honor, living: [Cycle], forecast: [Year])
   if will_lay_again(forecast, cycle) { hint == :shelter } else { hint is :breed_more(_) }
 }
 
+// A collision's eggs are called the first just when the forest has never had their cycle.
+spec fn remembers(hint: Hint, honor: Honor, ever_had: [Cycle]) -> Bool {
+  match hint {
+    :breed(:await_birth(_, is_first)) | :breed_more(:await_birth(_, is_first)) =>
+      honor.cycle is some(cycle) and is_first == not ever_had.has(cycle)
+    else => true
+  }
+}
+
 // It's about the first honor that the keeper isn't yet on course for, passing over any cycle that
 // the forest is without and can't breed yet, while there's another that it has or can breed.
-pub fn advise(standings: [Standing], living: [Cycle], forecast: [Year]) -> Advice? {
+pub fn advise(
+  standings: [Standing],
+  living: [Cycle],
+  ever_had: [Cycle],
+  forecast: [Year],
+) -> Advice? {
   claim if result is some(advice) { is_truthful(advice.hint, advice.honor, living, forecast) }
+  claim if result is some(advice) { remembers(advice.hint, advice.honor, ever_had) }
 
   coming = outlook.collisions(forecast)
   open = standings.filter(standing => standing.year is none).map(standing => Advice {
@@ -67,7 +86,7 @@ fn hint_for(honor: Honor, living: [Cycle], forecast: [Year], coming: [Collision]
 
 fn how_to_breed(wanted: Cycle, living: [Cycle], coming: [Collision]) -> Breeding {
   if coming.first_where(collision => collision.hybrids.has(wanted)) is some(collision) {
-    return :await_birth(collision)
+    return :await_birth(collision, true)
   }
 
   var pairs = List<(Cycle, Cycle)>()

@@ -8,14 +8,18 @@ fn open_honors(wanted: [Honor]) -> List<Standing> {
   wanted.map(honor => Standing { honor, year: none, is_earned: false })
 }
 
+// The advice for a forest that has never lost a cycle.
+fn advice_for(wanted: [Honor], living: [Cycle], forecast: [Year]) -> Advice? {
+  advise(open_honors(wanted), living, living, forecast)
+}
+
 test "a new keeper is told of the 7s that are on their way" {
-  expect advise(open_honors(Honor.all), [3, 4, 5], outlook.forecast(Game().forest))?.hint
-    == :breed(:await_birth(Collision { year: 7, site: 0, cycles: [3, 4], hybrids: [7] }))
+  expect advice_for(Honor.all, [3, 4, 5], outlook.forecast(Game().forest))?.hint
+    == :breed(:await_birth(Collision { year: 7, site: 0, cycles: [3, 4], hybrids: [7] }, true))
 }
 
 test "a cycle can be bred from a sum or a difference of living ones" {
-  expect advise(open_honors([:elevens]), [2, 4, 7, 13], [])?.hint
-    == :breed(:cross([(4, 7), (2, 13)]))
+  expect advice_for([:elevens], [2, 4, 7, 13], [])?.hint == :breed(:cross([(4, 7), (2, 13)]))
 }
 
 // Quiet years from year 2 on, until one in which the fewest 11s that fill a twig are laid.
@@ -34,31 +38,31 @@ fn elevens_laid_in(years_ahead: Int) -> List<Year> {
 }
 
 test "a cycle that is already in the forest needs shelter, if it lays within its cycle" {
-  expect advise(open_honors([:elevens]), [4, 7, 11], elevens_laid_in(each(1, 11)))?.hint == :shelter
+  expect advice_for([:elevens], [4, 7, 11], elevens_laid_in(each(1, 11)))?.hint == :shelter
 }
 
 test "a cycle that won't lay within its cycle has to be bred again" {
   for forecast in [elevens_laid_in(12), []] {
-    expect advise(open_honors([:elevens]), [4, 7, 11], forecast)?.hint
-      == :breed_more(:cross([(4, 7)]))
+    expect advice_for([:elevens], [4, 7, 11], forecast)?.hint == :breed_more(:cross([(4, 7)]))
   }
 }
 
 test "a cycle that can't be bred yet gives way only to one that can" {
-  wanted = open_honors([:elevens, :thirteens, :millennium])
-  expect advise(wanted, [4, 9], []) == Advice { honor: :thirteens, hint: :breed(:cross([(4, 9)])) }
-  expect advise(wanted, [4, 5], []) == Advice { honor: :elevens, hint: :breed(:out_of_reach) }
+  wanted = [Honor.elevens, :thirteens, :millennium]
+  expect advice_for(wanted, [4, 9], [])
+    == Advice { honor: :thirteens, hint: :breed(:cross([(4, 9)])) }
+  expect advice_for(wanted, [4, 5], []) == Advice { honor: :elevens, hint: :breed(:out_of_reach) }
 }
 
 test "there's no advice for a keeper who is on course for everything" {
-  expect advise([Standing { honor: :sevens, year: 21, is_earned: false }], [7], []) is none
+  expect advise([Standing { honor: :sevens, year: 21, is_earned: false }], [7], [7], []) is none
 }
 
 fn is_in_the_forest(game: Game, cycle: Cycle) -> Bool {
   game.forest.groves.any(grove => grove.broods.any(brood => brood.cycle == cycle))
 }
 
-// This doesn't use the forecast. It lets the years pass, and looks in the twigs.
+// These two don't use the forecast. They let the years pass, and look in the twigs.
 fn turns_out_to_lay_again(game: Game, cycle: Cycle) -> Bool {
   var forest = copy game.forest
   for _ in 0..min(cycle, 1000 - game.year()) {
@@ -69,16 +73,36 @@ fn turns_out_to_lay_again(game: Game, cycle: Cycle) -> Bool {
   false
 }
 
+fn next_eggs(game: Game, cycle: Cycle) -> (Int, Int)? {
+  var forest = copy game.forest
+  while forest.year < 1000 {
+    _ = forest.pass_year()
+    site = forest.groves.find_where(grove => grove.twigs().any(twig => twig.cycle == cycle))
+      else continue
+    return (forest.year, site)
+  }
+
+  none
+}
+
 // It asks about every chorus, whichever one the strip would suggest.
 fn expect_true_advice(game: Game) {
-  living = ledger_of(game).filter(lineage => lineage.is_living()).map(lineage => lineage.cycle)
+  ledger = ledger_of(game)
+  living = ledger.filter(lineage => lineage.is_living()).map(lineage => lineage.cycle)
+  ever_had = ledger.map(lineage => lineage.cycle)
   forecast = outlook.forecast(game.forest)
   for honor in Honor.all {
     cycle = honor.cycle else continue
-    advice = advise(open_honors([honor]), living, forecast) else panic("there's no advice")
+    advice =
+      advise(open_honors([honor]), living, ever_had, forecast) else panic("there's no advice")
     (is_here, lays) = (is_in_the_forest(game, cycle), turns_out_to_lay_again(game, cycle))
     expect (advice.hint == :shelter) == (is_here and lays)
     expect (advice.hint is :breed_more(_)) == (is_here and not lays)
+    if advice.hint is :breed(:await_birth(collision, is_first))
+        | :breed_more(:await_birth(collision, is_first)) {
+      expect next_eggs(game, cycle) == (collision.year, collision.site)
+      expect is_first == game.history.all(year => year.eggs_of(cycle) == 0)
+    }
   }
 }
 

@@ -21,6 +21,7 @@ var steps = History<Journal>.new()
 pub live forecast = outlook.forecast(@game.forest)
 pub live ledger = ledger_of(@game)
 pub live living = @ledger.filter(lineage => lineage.is_living()).map(lineage => lineage.cycle)
+pub live ever_had = @ledger.map(lineage => lineage.cycle)
 pub live standings = honors.standings(@game, @forecast)
 pub live earned = @standings.filter(standing => standing.is_earned).map(standing => standing.honor)
 pub live news = news_of(@game, @forecast)

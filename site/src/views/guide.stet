@@ -39,7 +39,7 @@ view Welcome() {
 }
 
 view NextStep() {
-  if advise(keeper.standings, keeper.living, keeper.forecast) is some(advice) {
+  if advise(keeper.standings, keeper.living, keeper.ever_had, keeper.forecast) is some(advice) {
     <p>
       <b>"Next: "</b> {advice.honor.task} if advice.honor.cycle is not none {
         <span class="muted">" That takes {chorus_size.with_commas()} that survive the birds."</span>
@@ -64,7 +64,10 @@ fn describe(hint: Hint) -> Text {
 
 fn describe_breeding(breeding: Breeding) -> Text {
   match breeding {
-    :await_birth(collision) => "Their first eggs will be laid in {words.grove_name(collision.site)} in year {collision.year}."
+    :await_birth(collision, is_first) => {
+      which = if is_first { "first" } else { "next" }
+      "Their {which} eggs will be laid in {words.grove_name(collision.site)} in year {collision.year}."
+    }
     :cross(pairs) => {
       choices = pairs.first_items(3).map(((mother, father)) => "the {mother}s and {father}s")
       "Carry twigs so that {choices.join(", or ")} come up together."
