@@ -56,6 +56,8 @@ The first three are the brief's. The numbers, and the rest, are this page's own 
     won't, the strip says "If you do nothing, those in the forest won't lay again", and then how to
     breed it. Such a cycle is still suggested, and still counts as a parent, while any of it lives.
     After each move, the advice follows the new forecast.
+11. The strip says that a coming collision lays "Their next eggs" if the forest has ever had that
+    cycle, and "Their first eggs" if not.
 
 Nothing is left to chance, so the forecast, which sees 140 years ahead, is exact.
 

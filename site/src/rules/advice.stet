@@ -65,7 +65,7 @@ pub fn advise(
   coming = outlook.collisions(forecast)
   open = standings.filter(standing => standing.year is none).map(standing => Advice {
     honor: standing.honor,
-    hint: hint_for(standing.honor, living, forecast, coming),
+    hint: hint_for(standing.honor, living, ever_had, forecast, coming),
   })
 
   first = try open.first()
@@ -75,18 +75,32 @@ pub fn advise(
   ) else first
 }
 
-fn hint_for(honor: Honor, living: [Cycle], forecast: [Year], coming: [Collision]) -> Hint {
-  claim is_truthful(result, honor, living, forecast)
+fn hint_for(
+  honor: Honor,
+  living: [Cycle],
+  ever_had: [Cycle],
+  forecast: [Year],
+  coming: [Collision],
+) -> Hint {
+  claim is_truthful(result, honor, living, forecast) and remembers(result, honor, ever_had)
 
   wanted = honor.cycle else return :plain
-  if not living.has(wanted) { return :breed(how_to_breed(wanted, living, coming)) }
+  if not living.has(wanted) {
+    return :breed(how_to_breed(wanted, living, ever_had, coming))
+  }
+
   if forecast.first_items(wanted).any(year => year.eggs_of(wanted) > 0) { return :shelter }
-  :breed_more(how_to_breed(wanted, living, coming))
+  :breed_more(how_to_breed(wanted, living, ever_had, coming))
 }
 
-fn how_to_breed(wanted: Cycle, living: [Cycle], coming: [Collision]) -> Breeding {
+fn how_to_breed(
+  wanted: Cycle,
+  living: [Cycle],
+  ever_had: [Cycle],
+  coming: [Collision],
+) -> Breeding {
   if coming.first_where(collision => collision.hybrids.has(wanted)) is some(collision) {
-    return :await_birth(collision, true)
+    return :await_birth(collision, not ever_had.has(wanted))
   }
 
   var pairs = List<(Cycle, Cycle)>()
