@@ -1,8 +1,9 @@
 import ./brood { Brood }
-import ./game { Game }
+import ./game { Game, replay }
 import ./grove { Summer }
 import ./helpers { Turn, eggs_in_twigs, play_long_game, play_turns }
 import ./ledger { ledger_of }
+import ./long_game { long_game_until }
 
 fn open_honors(wanted: [Honor]) -> List<Standing> {
   wanted.map(honor => Standing { honor, year: none, is_earned: false })
@@ -52,6 +53,26 @@ test "a cycle that can't be bred yet gives way only to one that can" {
   expect advice_for(wanted, [4, 9], [])
     == Advice { honor: :thirteens, hint: :breed(:cross([(4, 9)])) }
   expect advice_for(wanted, [4, 5], []) == Advice { honor: :elevens, hint: :breed(:out_of_reach) }
+}
+
+test "a cycle that won't lay again isn't passed over, even if it can't be bred" {
+  doomed = Hint.breed_more(:out_of_reach)
+  expect advice_for([:elevens, :thirteens], [4, 9, 11], [])
+    == Advice { honor: :elevens, hint: doomed }
+  expect advice_for([:elevens, :thirteens], [13], []) == Advice { honor: :thirteens, hint: doomed }
+}
+
+test "a cycle that won't lay again still counts as a parent" {
+  expect advice_for([:sevens], [7, 14], [])?.hint == :breed_more(:cross([(7, 14)]))
+}
+
+test "eggs that are due after year 1,000 won't lay again, and those due in it will" {
+  // The 11s last come up in year 1,000, and the 13s in 991.
+  game = replay(long_game_until(991)) else panic("the game can't be replayed")
+  living: List<Cycle> = [11, 13, 17, 19]
+  forecast = outlook.forecast(game.forest)
+  expect advice_for([:elevens], living, forecast)?.hint == :shelter
+  expect advice_for([:thirteens], living, forecast)?.hint == :breed_more(:out_of_reach)
 }
 
 test "there's no advice for a keeper who is on course for everything" {

@@ -1,6 +1,6 @@
 import test_tabs { BrowserTab, css, wait }
 import ../rules/game { Entry, Journal }
-import ./helpers { carry, open_game, open_saved, pass_years, year_of }
+import ./helpers { carry, open_game, open_saved, pass_years, twigs_in, year_of }
 
 with test_tabs
 
@@ -92,23 +92,82 @@ test "turning on Pause for news stops the years in a last chance that they were 
 }
 
 const warning = "If you do nothing, those in the forest won't lay again."
+
+const wait_for_eggs =
+  "They're in the forest. When they next lay, carry a twig to a wood that has few birds."
+
 const cross_threes_and_fours = "Carry twigs so that the 3s and 4s come up together."
 
 // The line under the honor that the strip suggests.
 fn hint(tab: BrowserTab) -> Text { tab.texts(css(".guide p.muted")).join("\n") }
 
+// Expects the same hint from this year to that one, and stops there.
+fn expect_hint_through(tab: BrowserTab, last: Int, expected: Str) {
+  expect hint(tab) == expected
+  for _ in year_of(tab)..last {
+    pass_years(tab, 1)
+    expect hint(tab) == expected
+  }
+}
+
+test "the 7s' first eggs are promised until they're laid" {
+  tab = open_saved(Journal { year: 2 })
+  expect_hint_through(tab, 6, "Their first eggs will be laid in Alder Hollow in year 7.")
+}
+
 test "hybrids that are left to be eaten get a warning, and the parents to cross for more" {
   tab = open_saved(Journal { year: 8 })
-  for _ in 8..=13 {
-    expect hint(tab) == "{warning} {cross_threes_and_fours}"
-    pass_years(tab, 1)
-  }
-
+  expect_hint_through(tab, 13, "{warning} {cross_threes_and_fours}")
+  pass_years(tab, 1)
   expect year_of(tab) == 14 and hint(tab) == cross_threes_and_fours
 }
 
 test "a collision that brings a cycle back lays its next eggs, and not its first" {
-  threes_follow = Entry { year: 13, deed: :carry(0, 4, 3, :all) }
-  tab = open_saved(Journal { year: 14, entries: [threes_follow] })
-  expect hint(tab) == "Their next eggs will be laid in Elm Ridge in year 25."
+  next_eggs = "Their next eggs will be laid in Elm Ridge in year 25."
+  tab = open_saved(Journal { year: 13 })
+  carry(tab, 3, "Alder Hollow", "Elm Ridge")
+  expect hint(tab) == "{warning} {next_eggs}"
+  pass_years(tab, 1)
+  expect hint(tab) == next_eggs
+}
+
+test "a move that brings hybrid eggs within the cycle lifts the warning, and Undo brings it back" {
+  tab = open_saved(Journal { year: 9 })
+  carry(tab, 4, "Elm Ridge", "Alder Hollow")
+  expect hint(tab) == wait_for_eggs
+  tab.click("Undo")
+  expect hint(tab) == "{warning} {cross_threes_and_fours}"
+  tab.click("Redo")
+  pass_years(tab, 4)
+  expect twigs_in(tab, 0).has("7 9.3k")
+}
+
+test "the warning begins once a last chance has gone by" {
+  tab = open_saved(Journal { year: 8, entries: [threes_to_elm_ridge] })
+  expect_hint_through(tab, 12, wait_for_eggs)
+  pass_years(tab, 1)
+  expect headlines(tab) == ["Last chance for the 7s."]
+  pass_years(tab, 1)
+  expect hint(tab) == "{warning} {cross_threes_and_fours}"
+}
+
+test "a doomed cycle that nothing can make is still the one that's suggested" {
+  tab = open_saved(Journal { year: 19, entries: [threes_to_elm_ridge] })
+  expect tab.has_text(css(".guide"), "Next: Raise a chorus of 7s.")
+  expect hint(tab)
+    == "{warning} No two living cycles make them. Breed others first, or turn back the calendar."
+}
+
+test "the 11s get the warning as the 7s do" {
+  tab = open_saved(Journal {
+    year: 22,
+    entries: [
+      Entry { year: 7, deed: :carry(0, 2, 7, :all) },
+      Entry { year: 7, deed: :plant(3) },
+      Entry { year: 9, deed: :carry(4, 2, 4, :all) },
+    ],
+  })
+
+  expect tab.has_text(css(".guide"), "Next: Raise a chorus of 11s.")
+  expect hint(tab) == "{warning} Carry twigs so that the 4s and 7s come up together."
 }
