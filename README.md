@@ -85,13 +85,18 @@ These hold for every forest, whenever the call returns. The claims are in site/s
   function that reads the year's eggs and the forecast. That those are right, that a grove's eggs
   of one cycle are rightly counted, that a hybrid is really new, and that the page shows the news
   and stops for it, are only tested.
+- When the suggested chorus is of a cycle that the forest has, the advice is to wait for its eggs if
+  it will lay again, and is the warning if it won't. No other cycle gets either. A coming
+  collision's eggs are called the first just when the forest has never had their cycle. This is
+  proved of the function that reads the forecast and the lists of cycles that the forest has and has
+  had. That those are right, and that the strip puts the advice in the right words, are only tested.
 
 ## What's only tested
 
 - How many of each hybrid a collision gives, and that it gives any. How much a flock grows or
   shrinks by, how a wood ages, and that half a twig is half.
-- The forecast, the news of hybrids and fallen woods, the advice, the honors and the table of
-  cycles.
+- The forecast, the news of hybrids and fallen woods, the honors and the table of cycles.
+- Which honor the strip suggests, and which collision or parents it names.
 - Saving, Undo, turning back, and two tabs that share a forest.
 - What the page shows, and its controls. Page tests read back its figures and lists, and sample the
   canvases' pixels.
