@@ -85,11 +85,12 @@ These hold for every forest, whenever the call returns. The claims are in site/s
   function that reads the year's eggs and the forecast. That those are right, that a grove's eggs
   of one cycle are rightly counted, that a hybrid is really new, and that the page shows the news
   and stops for it, are only tested.
-- When the suggested chorus is of a cycle that the forest has, the advice is to wait for its eggs if
-  it will lay again, and is the warning if it won't. No other cycle gets either. A coming
-  collision's eggs are called the first just when the forest has never had their cycle. This is
-  proved of the function that reads the forecast and the lists of cycles that the forest has and has
-  had. That those are right, and that the strip puts the advice in the right words, are only tested.
+- There's advice as long as some honor is neither earned nor on course. For a chorus of a cycle that
+  the forest has, it's to wait for the eggs if the cycle will lay again, and otherwise that it won't
+  lay. Neither is said of any other cycle. A coming collision's eggs are called the first just when
+  the forest has never had their cycle. This is proved of the function that reads the honors, the
+  forecast and the cycles that the forest has and has had. That those are right, and that the strip
+  puts the advice in the right words, are only tested.
 
 ## What's only tested
 

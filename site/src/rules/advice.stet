@@ -59,6 +59,7 @@ pub fn advise(
   ever_had: [Cycle],
   forecast: [Year],
 ) -> Advice? {
+  claim (result is none) == standings.all(standing => standing.year is not none)
   claim if result is some(advice) { is_truthful(advice.hint, advice.honor, living, forecast) }
   claim if result is some(advice) { remembers(advice.hint, advice.honor, ever_had) }
 
