@@ -21,6 +21,19 @@ pub spec fn cohort_size(broods: [Brood], cycle: Int, laid: Int) -> Int {
   })
 }
 
+// No two of these have the same cycle and year.
+pub spec fn are_distinct(broods: [Brood]) -> Bool {
+  every i, one in broods {
+    every j, other in broods { i == j or one.cycle != other.cycle or one.laid != other.laid }
+  }
+}
+
+pub spec fn differ_in_cycle(broods: [Brood]) -> Bool {
+  every i, one in broods {
+    every j, other in broods { i == j or one.cycle != other.cycle }
+  }
+}
+
 pub fn count_of_cycle(broods: [Brood], cycle: Cycle) -> Int {
   broods.sum(brood => if brood.cycle == cycle { Int(brood.count) } else { 0 })
 }

@@ -2,7 +2,7 @@
 // with, or be eaten in place of, anything elsewhere.
 import json { Json }
 import ./birds { Flock, cicadas_per_bird, resident_birds }
-import ./brood { Brood, Cycle, cohort_size, headcount }
+import ./brood { Brood, Cycle, are_distinct, cohort_size, differ_in_cycle, headcount }
 import ./mating
 import ./wood { Wood }
 
@@ -16,6 +16,9 @@ pub type Grove {
 }
   // No brood is ever kept waiting past its year.
   claim every brood in @broods { brood.laid <= @year < brood.laid + brood.cycle }
+  // There's one brood for each cycle and year, and each is enough to fill a twig.
+  claim are_distinct(@broods)
+  claim every brood in @broods { brood.count >= mating.smallest_clutch }
 
 // What happened above ground in one grove in one year.
 pub data Summer {
@@ -35,6 +38,8 @@ pub fn Summer.is_collision(self) -> Bool { @emerged.size > 1 }
 
 pub fn Grove.new(year: Int, wood: Wood?, take broods: List<Brood>) -> Grove {
   require broods.all(brood => brood.laid <= year < brood.due())
+  require broods.all(brood => brood.count >= mating.smallest_clutch)
+  proved require are_distinct(broods)
 
   Grove { year, wood, birds: resident_birds, broods }
 }
@@ -70,10 +75,17 @@ pub fn Grove.pass_year(edit self) -> Summer {
   claim keeps_time(old self, result, self)
   claim feeds_the_birds(old self, result, self)
   claim mates_at_home(result, @year)
+  claim differ_in_cycle(result.emerged)
+
+  // A collision is a meeting of different cycles, and never of two parts of one brood.
+  claim result.is_collision() == any one in result.emerged {
+    any other in result.emerged { one.cycle != other.cycle }
+  }
 
   year = @year + 1
   emerged = @broods.filter(brood => brood.due() == year)
   waiting = @broods.filter(brood => brood.due() != year)
+  prove if emerged.size > 1 { emerged[0].cycle != emerged[1].cycle }
   survivors = run_the_gauntlet(emerged, @birds)
   wood = if @wood is some(wood) and year < wood.falls() { some(wood) } else { none }
   room: Size = wood?.room(year) else 0
@@ -131,7 +143,15 @@ fn run_the_gauntlet(emerged: [Brood], flock: Flock) -> List<Brood> {
 }
 
 // This year's eggs, which are all that a keeper can move.
-pub fn Grove.twigs(self) -> List<Brood> { @broods.filter(brood => brood.laid == @year) }
+pub fn Grove.twigs(self) -> List<Brood> {
+  claim every brood: Brood {
+    result.has(brood) == (@broods.has(brood) and brood.laid == @year)
+  }
+
+  claim differ_in_cycle(result)
+
+  @broods.filter(brood => brood.laid == @year)
+}
 
 pub type Share = all | half
 pub Share is Json
@@ -165,7 +185,7 @@ pub fn Grove.cut_twig(edit self, cycle: Cycle, share: Share) -> Brood? {
 
 // Eggs of the same cycle that are here already become one brood with these.
 pub fn Grove.hang_twig(edit self, twig: Brood) {
-  require twig.laid == @year
+  require twig.laid == @year and twig.count >= mating.smallest_clutch
   claim identical(self, Grove { ..old self, broods: @broods })
   claim every length: Int {
     every laid: Int {
