@@ -10,7 +10,14 @@ pub data Brood { cycle: Cycle, laid: Int, count: Size }
 // The year in which it comes above ground.
 pub fn Brood.due(self) -> Int { @laid + @cycle }
 
-pub fn headcount(broods: [Brood]) -> Int { broods.sum(brood => Int(brood.count)) }
+// This is `headcount` for claims, where it can't overflow.
+pub spec fn population(broods: [Brood]) -> Int { broods.sum(brood => Int(brood.count)) }
+
+pub fn headcount(broods: [Brood]) -> Int {
+  claim result == population(broods)
+
+  broods.sum(brood => Int(brood.count))
+}
 
 // How many of these were laid in that year with that cycle.
 pub spec fn cohort_size(broods: [Brood], cycle: Int, laid: Int) -> Int {
