@@ -45,11 +45,20 @@ pub fn losses(swarms: [Size], birds: Flock) -> List<Int> {
   shares
 }
 
+pub spec fn flock_after(birds: Int, eaten: Int) -> Int {
+  hungry = birds - eaten / 25
+  max(40, birds + eaten / 50 - hungry / 25 - hungry * hungry / 30_000)
+}
+
 // Every two birds that ate their fill raise a chick. One in twenty-five of the rest leaves, and
 // more than that from a large flock, so that a grove which has been eaten bare can recover.
 pub fn next_flock(birds: Flock, eaten: Int) -> Flock {
   require 0 <= eaten <= birds * cicadas_per_bird
-  claim if eaten == birds * cicadas_per_bird { result > birds }
+  claim result == flock_after(birds, eaten)
+
+  // A feast swells the flock by half, nothing swells it by more, and a fast never does.
+  claim if eaten == birds * cicadas_per_bird { result == birds + birds / 2 > birds }
+  claim result <= birds + birds / 2
   claim if eaten == 0 { result < birds or result == birds == resident_birds }
 
   fed = eaten / cicadas_per_bird

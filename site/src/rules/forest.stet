@@ -22,6 +22,8 @@ pub type Refusal = same_grove | no_wood | no_twig | no_acorn | already_wooded
 // The forest on the eve of year 1. The 3s and 4s of the first grove meet in year 7, and the third
 // grove is left empty as a nursery for their young.
 pub fn Forest.new() -> Forest {
+  claim result.year == 0 and result.acorns == 2
+
   Forest {
     year: 0,
     acorns: 2,
@@ -39,15 +41,19 @@ pub fn Forest.new() -> Forest {
   }
 }
 
+// Each grove has its own summer by the rules, and every fortieth year brings an acorn.
+pub spec fn follows_the_rules(before: Forest, summers: [Summer], after: Forest) -> Bool {
+  after.year == before.year + 1
+    and after.acorns == before.acorns + (if after.year % 40 == 0 { 1 } else { 0 })
+    and summers.size == grove_count
+    and every site in 0..grove_count {
+      grove.follows_the_rules(before.groves[site], summers[site], after.groves[site])
+    }
+}
+
 // Moves on to the next year, and gives each grove's summer.
 pub fn Forest.pass_year(edit self) -> List<Summer> {
-  claim @year == old @year + 1
-  claim result.size == grove_count
-  claim every site in 0..grove_count {
-    grove.keeps_time((old @groves)[site], result[site], @groves[site])
-      and grove.feeds_the_birds((old @groves)[site], result[site], @groves[site])
-      and grove.mates_at_home(result[site], @year)
-  }
+  claim follows_the_rules(old self, result, self)
 
   var summers = List<Summer>()
   for site in 0..grove_count { summers.push(@groves[site].pass_year()) }
@@ -122,4 +128,8 @@ pub fn Forest.plant(edit self, site: Site) {
 pub fn Forest.is_silent(self) -> Bool { @groves.all(grove => grove.broods.is_empty()) }
 
 // The year in which the keeper is next given an acorn.
-pub fn Forest.next_acorn(self) -> Int { (@year / years_per_acorn + 1) * years_per_acorn }
+pub fn Forest.next_acorn(self) -> Int {
+  claim if @year >= 0 { result % 40 == 0 and @year < result <= @year + 40 }
+
+  (@year / years_per_acorn + 1) * years_per_acorn
+}

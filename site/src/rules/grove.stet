@@ -1,10 +1,10 @@
 // One grove, from summer to summer. A grove knows nothing of the others, so nothing in it can mate
 // with, or be eaten in place of, anything elsewhere.
 import json { Json }
-import ./birds { Flock, cicadas_per_bird, resident_birds }
-import ./brood { Brood, Cycle, are_distinct, cohort_size, differ_in_cycle, headcount }
+import ./birds { Flock, cicadas_per_bird, flock_after, resident_birds }
+import ./brood { Brood, Cycle, are_distinct, cohort_size, differ_in_cycle, headcount, population }
 import ./mating
-import ./wood { Wood }
+import ./wood { Wood, twigs_at }
 
 pub type Grove {
   pub readonly year: Int,
@@ -44,7 +44,11 @@ pub fn Grove.new(year: Int, wood: Wood?, take broods: List<Brood>) -> Grove {
   Grove { year, wood, birds: resident_birds, broods }
 }
 
-pub fn Grove.room(self) -> Size { @wood?.room(@year) else 0 }
+pub fn Grove.room(self) -> Size {
+  claim result == if @wood is some(wood) { twigs_at(@year - wood.planted) } else { 0 }
+
+  @wood?.room(@year) else 0
+}
 
 // Exactly the broods that were laid a cycle ago come up, and the rest wait on untouched.
 pub spec fn keeps_time(before: Grove, summer: Summer, after: Grove) -> Bool {
@@ -56,11 +60,12 @@ pub spec fn keeps_time(before: Grove, summer: Summer, after: Grove) -> Bool {
 
 // The birds eat their fill, or all that there is, and there are more of them after a feast.
 pub spec fn feeds_the_birds(before: Grove, summer: Summer, after: Grove) -> Bool {
-  appetite = before.birds * cicadas_per_bird
+  appetite = before.birds * 25
   summer.birds == before.birds
-    and headcount(summer.survivors) == max(0, headcount(summer.emerged) - appetite)
+    and population(summer.survivors) == max(0, population(summer.emerged) - appetite)
     and are_thinned_alike(summer.survivors, summer.emerged)
-    and (headcount(summer.emerged) < appetite or after.birds > before.birds)
+    and (population(summer.emerged) < appetite or after.birds > before.birds)
+    and after.birds == flock_after(before.birds, min(population(summer.emerged), appetite))
 }
 
 // Every egg is this year's, and has parents that came up here this year and weren't eaten.
@@ -70,12 +75,35 @@ pub spec fn mates_at_home(summer: Summer, year: Int) -> Bool {
   }
 }
 
+// A wood stands until it's 220, and has the twigs for its age. None springs up in a clearing.
+pub spec fn ages_the_wood(before: Grove, summer: Summer, after: Grove) -> Bool {
+  wood = before.wood else return after.wood is none and summer.room == 0
+  age = after.year - wood.planted
+  summer.room == twigs_at(age) and if age < 220 { after.wood == wood } else { after.wood is none }
+}
+
+// The survivors lay all that they're due, and no more than there are twigs for.
+pub spec fn fills_the_twigs(summer: Summer) -> Bool {
+  mating.are_laid_by(summer.clutches, summer.survivors, summer.room)
+    and population(summer.clutches) <= summer.room
+}
+
+// All the rules of a year in one grove.
+pub spec fn follows_the_rules(before: Grove, summer: Summer, after: Grove) -> Bool {
+  opaque
+
+  keeps_time(before, summer, after)
+    and feeds_the_birds(before, summer, after)
+    and mates_at_home(summer, after.year)
+    and ages_the_wood(before, summer, after)
+    and fills_the_twigs(summer)
+    and differ_in_cycle(summer.emerged)
+}
+
 // Moves on to the next year, and plays out its summer.
 pub fn Grove.pass_year(edit self) -> Summer {
-  claim keeps_time(old self, result, self)
-  claim feeds_the_birds(old self, result, self)
-  claim mates_at_home(result, @year)
-  claim differ_in_cycle(result.emerged)
+  claim @year == old @year + 1
+  claim follows_the_rules(old self, result, self)
 
   // A collision is a meeting of different cycles, and never of two parts of one brood.
   claim result.is_collision() == any one in result.emerged {
@@ -99,6 +127,8 @@ pub fn Grove.pass_year(edit self) -> Summer {
     broods: waiting + summer.clutches,
   }
 
+  prove keeps_time(old self, summer, self)
+  prove differ_in_cycle(summer.emerged)
   summer
 }
 
@@ -112,8 +142,8 @@ spec fn are_left_of(survivors: [Brood], emerged: [Brood]) -> Bool {
 
 // Each brood has lost its share of all that were eaten, to within one insect.
 spec fn are_thinned_alike(survivors: [Brood], emerged: [Brood]) -> Bool {
-  crowd = headcount(emerged)
-  eaten = crowd - headcount(survivors)
+  crowd = population(emerged)
+  eaten = crowd - population(survivors)
   survivors.size == emerged.size and every i, brood in emerged {
     crowd == 0 or -crowd < (brood.count - survivors[i].count) * crowd - brood.count * eaten < crowd
   }
@@ -123,14 +153,14 @@ spec fn are_thinned_alike(survivors: [Brood], emerged: [Brood]) -> Bool {
 fn run_the_gauntlet(emerged: [Brood], flock: Flock) -> List<Brood> {
   claim are_left_of(result, emerged)
   claim are_thinned_alike(result, emerged)
-  claim headcount(result) == max(0, headcount(emerged) - flock * cicadas_per_bird)
+  claim population(result) == max(0, population(emerged) - flock * cicadas_per_bird)
 
   counts = emerged.map(brood => brood.count)
   losses = birds.losses(counts, flock)
   var survivors = List<Brood>()
   for at, brood in emerged {
     invariant survivors.size == at
-      and headcount(survivors) == headcount(emerged[..at]) - losses[..at].sum()
+      and population(survivors) == population(emerged[..at]) - losses[..at].sum()
     invariant every i, left in survivors {
       left == Brood { ..emerged[i], count: left.count }
         and left.count == emerged[i].count - losses[i]
