@@ -1,6 +1,6 @@
 // The six groves together, and the two things that a keeper can do to them.
 import ./brood { Brood, Cycle, cohort_size }
-import ./grove { Grove, Share, Summer }
+import ./grove { Grove, Share, Summer, eggs_to_carry, only_gains }
 import ./wood { Wood }
 
 pub const grove_count = 6
@@ -62,10 +62,42 @@ pub fn Forest.pass_year(edit self) -> List<Summer> {
   summers
 }
 
+// A twig goes to another standing wood, and has to have at least 100 eggs.
+pub spec fn can_carry(forest: Forest, from: Site, to: Site, cycle: Cycle, share: Share) -> Bool {
+  from != to
+    and forest.groves[to].wood is not none
+    and eggs_to_carry(forest.groves[from], cycle, share) >= 100
+}
+
+// Just that many eggs have left one grove for the other, and nothing else has changed.
+pub spec fn is_carried(
+  before: Forest,
+  after: Forest,
+  from: Site,
+  to: Site,
+  cycle: Cycle,
+  share: Share,
+) -> Bool {
+  eggs = eggs_to_carry(before.groves[from], cycle, share)
+  after.year == before.year
+    and after.acorns == before.acorns
+    and only_gains(before.groves[from], after.groves[from], cycle, -eggs)
+    and only_gains(before.groves[to], after.groves[to], cycle, eggs)
+    and every site in 0..grove_count {
+      site == from or site == to or identical(after.groves[site], before.groves[site])
+    }
+}
+
 // Moves this year's eggs of one cycle to another wood.
 pub fn Forest.carry(edit self, from: Site, to: Site, cycle: Cycle, share: Share) {
-  claim if fails { identical(self, old self) }
-  claim @year == old @year
+  claim succeeds == can_carry(old self, from, to, cycle, share)
+  claim if fails {
+    identical(self, old self)
+  } else {
+    is_carried(old self, self, from, to, cycle, share)
+  }
+
+  // A whole twig is never refused by another wood, and arrives whole.
   claim if share == :all {
     succeeds
       == (from != to
@@ -92,7 +124,7 @@ pub fn Forest.carry(edit self, from: Site, to: Site, cycle: Cycle, share: Share)
     }
   }
 
-  // Nothing that is underground is moved, and no third grove is touched.
+  // Nothing that is underground is moved.
   claim every length: Int {
     every laid: Int {
       laid == @year
@@ -101,23 +133,32 @@ pub fn Forest.carry(edit self, from: Site, to: Site, cycle: Cycle, share: Share)
     }
   }
 
-  claim every site in 0..grove_count {
-    site == from or site == to or identical(@groves[site], (old @groves)[site])
-  }
-
   if from == to { fail Refusal.same_grove }
   if @groves[to].wood is none { fail Refusal.no_wood }
   twig = @groves[from].cut_twig(cycle, share) else fail Refusal.no_twig
   @groves[to].hang_twig(twig)
 }
 
+pub spec fn can_plant(forest: Forest, site: Site) -> Bool {
+  forest.acorns > 0 and forest.groves[site].wood is none
+}
+
+// One acorn has become a new wood there, and nothing else has changed.
+pub spec fn is_planted(before: Forest, after: Forest, site: Site) -> Bool {
+  after.year == before.year
+    and after.acorns == before.acorns - 1
+    and after.groves[site].wood == Wood { planted: before.year }
+    and after.groves[site].birds == before.groves[site].birds
+    and after.groves[site].broods == before.groves[site].broods
+    and every other in 0..grove_count {
+      other == site or identical(after.groves[other], before.groves[other])
+    }
+}
+
 // Spends an acorn on a new wood in a clearing.
 pub fn Forest.plant(edit self, site: Site) {
-  claim succeeds == (old @acorns > 0 and (old @groves)[site].wood is none)
-  claim if fails { identical(self, old self) } else { @acorns == old @acorns - 1 }
-  claim if succeeds { @groves[site].wood == Wood { planted: @year } }
-  claim @year == old @year
-  claim every other in 0..grove_count { @groves[other].broods == (old @groves)[other].broods }
+  claim succeeds == can_plant(old self, site)
+  claim if fails { identical(self, old self) } else { is_planted(old self, self, site) }
 
   if @groves[site].wood is not none { fail Refusal.already_wooded }
   if @acorns == 0 { fail Refusal.no_acorn }

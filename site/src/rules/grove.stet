@@ -186,11 +186,34 @@ pub fn Grove.twigs(self) -> List<Brood> {
 pub type Share = all | half
 pub Share is Json
 
+// How many eggs a keeper would be holding, for this share of this year's eggs of a cycle.
+pub spec fn eggs_to_carry(grove: Grove, cycle: Cycle, share: Share) -> Int {
+  eggs = cohort_size(grove.broods, cycle, grove.year)
+  if share == :all { eggs } else { eggs / 2 }
+}
+
+// The grove has gained so many of this year's eggs of one cycle, and nothing else has changed.
+pub spec fn only_gains(before: Grove, after: Grove, cycle: Cycle, eggs: Int) -> Bool {
+  after.year == before.year
+    and after.wood == before.wood
+    and after.birds == before.birds
+    and cohort_size(after.broods, cycle, before.year)
+      == cohort_size(before.broods, cycle, before.year) + eggs
+    and after.broods.filter(brood => brood.cycle != cycle or brood.laid != before.year)
+      == before.broods.filter(brood => brood.cycle != cycle or brood.laid != before.year)
+}
+
 // Takes away this year's eggs of one cycle, or half of them. It's none if there aren't any, or if
 // half of them wouldn't fill a twig.
 pub fn Grove.cut_twig(edit self, cycle: Cycle, share: Share) -> Brood? {
   claim identical(self, Grove { ..old self, broods: @broods })
   claim if result is none { identical(self, old self) }
+  claim (result is not none) == (eggs_to_carry(old self, cycle, share) >= 100)
+  claim if result is some(twig) {
+    twig.count == eggs_to_carry(old self, cycle, share)
+      and only_gains(old self, self, cycle, -twig.count)
+  }
+
   claim if share == :all and result is some(twig) { (old @broods).has(twig) }
   claim if share == :all {
     (result is not none) == (old @broods).any(brood => brood.cycle == cycle and brood.laid == @year)
@@ -206,6 +229,7 @@ pub fn Grove.cut_twig(edit self, cycle: Cycle, share: Share) -> Brood? {
   }
 
   at = try @broods.find_where(brood => brood.cycle == cycle and brood.laid == @year)
+  proof brood.is_whole_cohort(@broods, at)
   if share == :all { return @broods.remove(at) }
   half = @broods[at].count / 2
   if half < mating.smallest_clutch { return none }
@@ -217,6 +241,7 @@ pub fn Grove.cut_twig(edit self, cycle: Cycle, share: Share) -> Brood? {
 pub fn Grove.hang_twig(edit self, twig: Brood) {
   require twig.laid == @year and twig.count >= mating.smallest_clutch
   claim identical(self, Grove { ..old self, broods: @broods })
+  claim only_gains(old self, self, twig.cycle, twig.count)
   claim every length: Int {
     every laid: Int {
       cohort_size(@broods, length, laid)
