@@ -2,7 +2,7 @@
 // keeper did is enough to save a game, or to turn it back to any earlier year.
 import json { Json }
 import ./brood { Cycle, count_of_cycle }
-import ./forest { Forest, Site }
+import ./forest { Forest, Site, can_carry, can_plant, follows_the_rules, is_carried, is_planted }
 import ./grove { Share, Summer }
 
 pub const last_year = 1000
@@ -32,9 +32,13 @@ pub type Game {
 }
   claim 1 <= @forest.year <= last_year
   claim @history.size == @forest.year
-  claim every at, year in @history { year.number == at + 1 }
+  claim every at, year in @history {
+    year.number == at + 1 and year.summers.size == forest.grove_count
+  }
 
 pub fn Game.new() -> Game {
+  claim result.year() == 1 and result.entries.is_empty()
+
   var forest = Forest()
   summers = forest.pass_year()
   Game { forest, history: [Year { number: 1, summers }], entries: [] }
@@ -44,21 +48,49 @@ pub fn Game.year(self) -> Int { @forest.year }
 
 pub fn Game.this_year(self) -> read Year { @history[@history.size - 1] }
 
-pub fn Game.is_over(self) -> Bool { @year() == last_year or @forest.is_silent() }
+pub fn Game.is_over(self) -> Bool {
+  claim result == (@forest.year == 1000 or every grove in @forest.groves { grove.broods.size == 0 })
+
+  @year() == last_year or @forest.is_silent()
+}
 
 // Does nothing once the game is over.
 pub fn Game.pass_year(edit self) {
   claim @year() == old @year() + if old @is_over() { 0 } else { 1 }
+  claim if old @is_over() { identical(self, old self) }
+  claim @entries == old @entries
+
+  // The history keeps its past, and gains the very summers that the groves have had.
+  claim if not old @is_over() {
+    @history == old @history + [@this_year()]
+      and follows_the_rules(old @forest, @this_year().summers, @forest)
+  }
 
   if @is_over() { return }
   summers = @forest.pass_year()
   @history.push(Year { number: @forest.year, summers })
 }
 
+pub spec fn is_allowed(deed: Deed, forest: Forest) -> Bool {
+  match deed {
+    :carry(from, to, cycle, share) => can_carry(forest, from, to, cycle, share)
+    :plant(site) => can_plant(forest, site)
+  }
+}
+
+pub spec fn is_done(deed: Deed, before: Forest, after: Forest) -> Bool {
+  match deed {
+    :carry(from, to, cycle, share) => is_carried(before, after, from, to, cycle, share)
+    :plant(site) => is_planted(before, after, site)
+  }
+}
+
 // Fails with the forest's Refusal.
 pub fn Game.perform(edit self, deed: Deed) {
   claim @year() == old @year() and @history == old @history
-  claim if fails { identical(self, old self) }
+  claim succeeds == is_allowed(deed, old @forest)
+  claim if fails { identical(self, old self) } else { is_done(deed, old @forest, @forest) }
+  claim if succeeds { @entries == old @entries + [Entry { year: @year(), deed }] }
 
   match deed {
     :carry(from, to, cycle, share) => @forest.carry(from, to, cycle, share)
