@@ -5,6 +5,8 @@ import ./brood { Cycle, count_of_cycle }
 import ./forest { Forest, Site, can_carry, can_plant, follows_the_rules, is_carried, is_planted }
 import ./grove { Share, Summer }
 
+part proofs/game
+
 pub const last_year = 1000
 
 pub type Deed = carry(from: Site, to: Site, cycle: Cycle, share: Share) | plant(site: Site)
@@ -35,6 +37,63 @@ pub type Game {
   claim every at, year in @history {
     year.number == at + 1 and year.summers.size == forest.grove_count
   }
+  // A game is never anything but what its journal leads to.
+  claim played(@entries, @forest.year) == Played { forest: @forest, history: @history }
+
+// These three are the forest's own steps, taken on a copy, since a claim can't edit anything.
+pub fn a_year_on(forest: Forest) -> (Forest, Year)? {
+  var next = copy forest
+  summers = next.pass_year()
+  number = next.year
+  (next, Year { number, summers })
+}
+
+pub fn first_year() -> (Forest, Year)? { a_year_on(Forest()) }
+
+pub fn after_deed(forest: Forest, deed: Deed) -> Forest? {
+  claim if result is some(after) { after.year == forest.year }
+
+  var after = copy forest
+  match deed {
+    :carry(from, to, cycle, share) => after.carry(from, to, cycle, share) catch _ { return none }
+    :plant(site) => after.plant(site) catch _ { return none }
+  }
+
+  after
+}
+
+pub spec fn has_ended(forest: Forest) -> Bool {
+  forest.year == 1000 or every grove in forest.groves { grove.broods.size == 0 }
+}
+
+pub spec data Played { forest: Forest, history: [Year] }
+
+// Where these entries lead by that year. It's none if they're out of order, if a deed is refused,
+// or if the game ends sooner.
+pub spec fn played(entries: [Entry], year: Int) -> Played? {
+  decreases entries.size + max(year, 0)
+  claim if result is some(now) {
+    now.history.size == year and every entry in entries { entry.year <= year }
+  }
+
+  if year < 1 { return none }
+  if entries.last() is some(last) and last.year >= year {
+    if last.year > year { return none }
+    before = try played(entries[..entries.size - 1], year)
+    return Played { forest: try after_deed(before.forest, last.deed), history: before.history }
+  }
+
+  if year == 1 {
+    if entries.size > 0 { return none }
+    (forest, first) = try first_year()
+    return Played { forest, history: [first] }
+  }
+
+  before = try played(entries, year - 1)
+  if has_ended(before.forest) { return none }
+  (forest, latest) = try a_year_on(before.forest)
+  Played { forest, history: before.history + [latest] }
+}
 
 pub fn Game.new() -> Game {
   claim result.year() == 1 and result.entries.is_empty()
@@ -49,7 +108,7 @@ pub fn Game.year(self) -> Int { @forest.year }
 pub fn Game.this_year(self) -> read Year { @history[@history.size - 1] }
 
 pub fn Game.is_over(self) -> Bool {
-  claim result == (@forest.year == 1000 or every grove in @forest.groves { grove.broods.size == 0 })
+  claim result == has_ended(@forest)
 
   @year() == last_year or @forest.is_silent()
 }
@@ -97,7 +156,7 @@ pub fn Game.perform(edit self, deed: Deed) {
     :plant(site) => @forest.plant(site)
   }
 
-  @entries.push(Entry { year: @year(), deed })
+  @entries.push(Entry { year: @forest.year, deed })
 }
 
 pub fn Game.journal(self) -> Journal { Journal { year: @year(), entries: @entries } }
@@ -110,8 +169,17 @@ pub fn Journal.turned_back_to(self, year: Int) -> Journal {
 // Plays a journal from the beginning. It's none if the journal tells of something that couldn't
 // have happened.
 pub fn replay(journal: Journal) -> Game? {
+  claim (result is none) == (played(journal.entries, journal.year) is none)
+  claim if result is some(game) {
+    game.entries == journal.entries and game.forest.year == journal.year
+  }
+
   var game = Game()
-  for entry in journal.entries {
+  for at, entry in journal.entries {
+    invariant game.entries == journal.entries[..at]
+    invariant game.forest.year == if at == 0 { 1 } else { journal.entries[at - 1].year }
+
+    proof passes_each_deed(journal.entries, journal.year, at)
     if not game.reach(entry.year) { return none }
     game.perform(entry.deed) catch _ { return none }
   }
@@ -119,7 +187,36 @@ pub fn replay(journal: Journal) -> Game? {
   if game.reach(journal.year) { game } else { none }
 }
 
+// Saves, Undo and Redo keep only the journal, and get the very same game back from it.
+pub proof fn journal_brings_back(game: Game) {
+  claim if replay(game.journal()) returns again { again == game }
+}
+
+// A game can be turned back to any of its years, and then has the history that it had, with the
+// deeds of the years before.
+pub proof fn turns_back(game: Game, year: Int) {
+  require 1 <= year <= game.forest.year
+  claim if replay(game.journal().turned_back_to(year)) returns found {
+    found is some(earlier)
+      and earlier.forest.year == year
+      and earlier.history == game.history[..year]
+      and earlier.entries == game.entries.filter(entry => entry.year < year)
+  }
+
+  passes_each_year(game.entries, game.forest.year, year)
+}
+
 fn Game.reach(edit self, year: Int) -> Bool {
-  while @year() < year and not @is_over() { @pass_year() }
+  claim @entries == old @entries
+  claim result == (@forest.year == year)
+  claim if not result and old @forest.year <= year { played(@entries, year) is none }
+
+  while @year() < year and not @is_over() {
+    invariant @entries == old @entries and (old @forest.year > year or @forest.year <= year)
+
+    @pass_year()
+  }
+
+  proof stays_ended(@entries, @forest.year, year)
   @year() == year
 }
