@@ -187,6 +187,23 @@ pub fn replay(journal: Journal) -> Game? {
   if game.reach(journal.year) { game } else { none }
 }
 
+// Reads a save. It's none unless that's a journal which can be played.
+pub fn read_journal(text: Str) -> Journal? {
+  claim if result is some(journal) {
+    json.means(text, journal) and played(journal.entries, journal.year) is not none
+  }
+
+  // No game that was really played is ever set aside.
+  claim every journal: Journal {
+    if json.spells(text, journal) and played(journal.entries, journal.year) is not none {
+      result == journal
+    }
+  }
+
+  found = try json.try_decode<Journal>(text)
+  if replay(found) is none { none } else { found }
+}
+
 // Saves, Undo and Redo keep only the journal, and get the very same game back from it.
 pub proof fn journal_brings_back(game: Game) {
   claim if replay(game.journal()) returns again { again == game }

@@ -1,8 +1,7 @@
 // Keeps the game's journal in the browser.
-import json
 import storage
 import widgets/toasts
-import ../rules/game { Journal, replay }
+import ../rules/game { Journal, read_journal }
 import ./keeper
 
 live slot = storage.slot(
@@ -16,11 +15,6 @@ live slot = storage.slot(
 pub live journal = @slot.value
 
 pub fn save(latest: Journal) { @slot.set(latest) }
-
-fn read_journal(text: Str) -> Journal? {
-  found = try json.try_decode<Journal>(text)
-  if replay(found) is none { none } else { found }
-}
 
 task report_unreadable_save {
   run while @slot.is_unreadable
