@@ -49,12 +49,25 @@ pub spec fn differ_in_cycle(broods: [Brood]) -> Bool {
   }
 }
 
+// How many of these have that cycle, whenever they were laid.
+pub spec fn cycle_size(broods: [Brood], cycle: Int) -> Int {
+  broods.sum(brood => if brood.cycle == cycle { Int(brood.count) } else { 0 })
+}
+
 pub fn count_of_cycle(broods: [Brood], cycle: Cycle) -> Int {
+  claim result == cycle_size(broods, cycle)
+
   broods.sum(brood => if brood.cycle == cycle { Int(brood.count) } else { 0 })
 }
 
 // The cycles that are among these broods, each once, from the shortest.
 pub fn cycles_of(broods: [Brood]) -> List<Cycle> {
+  claim every cycle: Cycle {
+    result.has(cycle) == any brood in broods { brood.cycle == cycle }
+  }
+
+  claim every at in 1..result.size { result[at - 1] < result[at] }
+
   var cycles = broods.map(brood => brood.cycle).sorted()
   cycles.dedup()
   cycles

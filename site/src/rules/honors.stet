@@ -24,7 +24,37 @@ pub data Standing { key honor: Honor, year: Int?, is_earned: Bool }
 
 data Chorus { year: Int, cycle: Cycle }
 
+// In one of these years, which has that number, 10,000 of one brood of that cycle survive.
+spec fn is_heard(years: [Year], number: Int, cycle: Cycle) -> Bool {
+  any year in years {
+    year.number == number and any summer in year.summers {
+      any brood in summer.survivors { brood.cycle == cycle and brood.count >= 10_000 }
+    }
+  }
+}
+
 pub fn standings(game: Game, forecast: [Year]) -> List<Standing> {
+  claim result.size == Honor.all.size
+    and every at, standing in result { standing.honor == Honor.all[at] }
+
+  // A chorus is dated with a year in which it's heard, and has no date only if it never is.
+  claim every standing in result {
+    if standing.honor.cycle is some(cycle) {
+      if standing.year is some(year) {
+        is_heard(game.history, year, cycle) or is_heard(forecast, year, cycle)
+      } else {
+        every year: Int {
+          not is_heard(game.history, year, cycle) and not is_heard(forecast, year, cycle)
+        }
+      }
+    }
+  }
+
+  // Nothing is earned before its year.
+  claim every standing in result {
+    standing.is_earned == (standing.year is some(year) and year <= game.year())
+  }
+
   choruses = choruses_in(game.history) + choruses_in(forecast)
   Honor.all.map(honor => {
     year = match honor {
@@ -42,6 +72,10 @@ pub fn standings(game: Game, forecast: [Year]) -> List<Standing> {
 }
 
 fn choruses_in(years: [Year]) -> List<Chorus> {
+  claim every chorus: Chorus {
+    result.has(chorus) == is_heard(years, chorus.year, chorus.cycle)
+  }
+
   var choruses = List<Chorus>()
   for year in years {
     for summer in year.summers {

@@ -1,5 +1,5 @@
 // What a keeper would be sorry to have let a year go by without seeing.
-import ./brood { Cycle, count_of_cycle }
+import ./brood { Cycle, count_of_cycle, cycle_size }
 import ./forest { Site, grove_count }
 import ./game { Game, Year, last_year }
 import ./mating { every_cycle }
@@ -20,7 +20,7 @@ pub data News {
 pub fn News.is_empty(self) -> Bool { self == News {} }
 
 spec fn has_enough_eggs(year: Year, cycle: Cycle) -> Bool {
-  year.summers.sum(summer => count_of_cycle(summer.clutches, cycle)) >= 1500
+  year.summers.sum(summer => cycle_size(summer.clutches, cycle)) >= 1500
 }
 
 spec fn falls_short(forecast: [Year], cycle: Cycle) -> Bool {
@@ -34,6 +34,14 @@ spec fn has_last_chance(game: Game, forecast: [Year], cycle: Cycle) -> Bool {
     and falls_short(forecast, cycle)
 }
 
+// None of it came up this year, and each grove has just the eggs of it that were laid there.
+spec fn is_new_hybrid(game: Game, cycle: Cycle) -> Bool {
+  has_enough_eggs(game.this_year(), cycle) and every site, summer in game.this_year().summers {
+    cycle_size(summer.emerged, cycle) == 0
+      and cycle_size(game.forest.groves[site].broods, cycle) == cycle_size(summer.clutches, cycle)
+  }
+}
+
 pub fn news_of(game: Game, forecast: [Year]) -> News {
   // No last chance goes by without a word.
   claim every cycle: Cycle {
@@ -45,6 +53,9 @@ pub fn news_of(game: Game, forecast: [Year]) -> News {
   // No alarm is false, and no cycle is named twice.
   claim every cycle in result.failing { has_last_chance(game, forecast, cycle) }
   claim every cycle in result.failing { not result.newborn.has(cycle) }
+  claim every cycle: Cycle {
+    result.newborn.has(cycle) == (not game.is_over() and is_new_hybrid(game, cycle))
+  }
 
   if game.is_over() { return News {} }
   var fallen = List<Site>()
@@ -64,6 +75,8 @@ fn came_up(year: Year, cycle: Cycle) -> Bool {
 }
 
 fn is_newborn(game: Game, cycle: Cycle) -> Bool {
+  claim if has_enough_eggs(game.this_year(), cycle) { result == is_new_hybrid(game, cycle) }
+
   if came_up(game.this_year(), cycle) { return false }
   for site, grove in game.forest.groves {
     if count_of_cycle(grove.broods, cycle)
