@@ -1,7 +1,7 @@
 // What will happen if the keeper does nothing more. It's found by playing the years on a copy of
 // the forest, so it's exact.
 import ./brood { Brood, Cycle, count_of_cycle, cycles_of }
-import ./forest { Forest, Site }
+import ./forest { Forest, Site, can_carry }
 import ./game { Game, Year, a_year_on, last_year, played }
 import ./grove { Share, Summer }
 
@@ -76,7 +76,22 @@ proof fn goes_on_alone(now: Game, year: Int) {
 // Several broods above ground in one grove. `hybrids` are the other cycles that come of it.
 pub data Collision { year: Int, site: Site, cycles: List<Cycle>, hybrids: List<Cycle> }
 
+// It names every cycle that came up, even one that was all eaten, and every other that was laid.
+spec fn describes(collision: Collision, summer: Summer) -> Bool {
+  every cycle: Cycle {
+    came_up = any brood in summer.emerged { brood.cycle == cycle }
+    was_laid = any clutch in summer.clutches { clutch.cycle == cycle }
+    collision.cycles.has(cycle) == came_up
+      and collision.hybrids.has(cycle) == (was_laid and not came_up)
+  }
+}
+
 fn collision_in(summer: Summer, year: Int, site: Site) -> Collision? {
+  claim (result is not none) == (summer.emerged.size > 1)
+  claim if result is some(found) {
+    found.year == year and found.site == site and describes(found, summer)
+  }
+
   if not summer.is_collision() { return none }
   cycles = cycles_of(summer.emerged)
   hybrids = cycles_of(summer.clutches).filter(cycle => not cycles.has(cycle))
@@ -140,6 +155,8 @@ pub data Trial { prospect: Prospect, harmed: List<Cycle> }
 
 // It's none if the twig can't be carried there.
 pub fn try_carrying(forest: Forest, from: Site, to: Site, cycle: Cycle, share: Share) -> Trial? {
+  claim (result is not none) == can_carry(forest, from, to, cycle, share)
+
   var changed = copy forest
   changed.carry(from, to, cycle, share) catch _ { return none }
   (before, after) = (forecast(forest), forecast(changed))

@@ -1,4 +1,7 @@
-import ./game { Game }
+import ./game { Game, replay }
+import ./grove { Grove }
+import ./helpers { Turn, play_long_game, play_turns }
+import ./long_game { long_game_until }
 
 fn game_in(year: Int) -> Game {
   var game = Game()
@@ -69,4 +72,130 @@ test "a twig's trial names the broods that would suffer for it" {
   // The fifth grove's 4s would be eaten in year 25, and not 65.
   expect try_carrying(Game().forest, 1, 4, 5, :all)?.harmed == [4]
   expect try_carrying(Game().forest, 1, 2, 5, :all)?.harmed == []
+}
+
+test "an end is near from thirty years before it" {
+  expect Fate.eaten(40).is_near(10) and not Fate.eaten(40).is_near(9)
+  expect not Fate.lasts.is_near(10)
+}
+
+test "a line that's eaten up in a clearing is put down to the birds" {
+  var grove = Grove(0, none, [Brood { cycle: 2, laid: -1, count: 900 }])
+  brood = copy grove.broods[0]
+  expect prospect(brood, 0, [Year { number: 1, summers: [grove.pass_year()] }]).fate == :eaten(1)
+}
+
+// The plain versions below don't use the forecast. They let one grove's years pass, and watch.
+fn years_to_watch(grove: Grove) -> Int { min(140, 1000 - grove.year) }
+
+fn collision_seen(summer: Summer, year: Int, site: Site) -> Collision? {
+  var cycles = List<Cycle>(), hybrids = List<Cycle>()
+  if summer.emerged.is_empty() { return none }
+  for cycle in 2..=19 {
+    if summer.emerged.any(brood => brood.cycle == cycle) {
+      cycles.push(cycle)
+    } else if summer.clutches.any(clutch => clutch.cycle == cycle) {
+      hybrids.push(cycle)
+    }
+  }
+
+  if cycles.size < 2 { none } else { Collision { year, site, cycles, hybrids } }
+}
+
+fn collisions_seen(forest: Forest) -> List<Collision> {
+  var seen = List<Collision>()
+  for site, now in forest.groves {
+    var grove = copy now
+    for _ in 0..years_to_watch(now) {
+      summer = grove.pass_year()
+      if collision_seen(summer, grove.year, site) is some(collision) { seen.push(collision) }
+    }
+  }
+
+  seen.sorted_by(collision => (collision.year, collision.site))
+}
+
+fn prospect_seen(take grove: Grove, site: Site, brood: Brood) -> Prospect {
+  var laid = brood.laid, meetings = List<Collision>(), fate = Fate.lasts
+  for _ in 0..years_to_watch(grove) {
+    summer = grove.pass_year()
+    left = summer.survivors.first_where(left => left.cycle == brood.cycle and left.laid == laid)
+      else continue
+    if collision_seen(summer, grove.year, site) is some(collision) { meetings.push(collision) }
+    laid = grove.year
+    if grove.twigs().any(twig => twig.cycle == brood.cycle) { continue }
+    fate = if left.count == 0 {
+      :eaten(laid)
+    } else if grove.room() == 0 {
+      :no_twigs(laid)
+    } else {
+      :fades(laid)
+    }
+
+    break
+  }
+
+  Prospect { fate, meeting: meetings.first() }
+}
+
+fn expect_true_outlook(game: Game) {
+  foreseen = forecast(game.forest)
+  expect collisions(foreseen) == collisions_seen(game.forest)
+  for site, grove in game.forest.groves {
+    for brood in grove.broods {
+      expect prospect(brood, site, foreseen) == prospect_seen(grove, site, brood)
+    }
+  }
+}
+
+test "each year, and after each move, the collisions and fates are those that then come" (
+  turns: List<Turn>,
+) {
+  play_turns(turns, expect_true_outlook)
+}
+
+test "the collisions and fates are true all through a game of a thousand years" {
+  set_time_limit(2m)
+  play_long_game(expect_true_outlook)
+}
+
+fn last_year_seen(grove: Grove, site: Site, brood: Brood) -> Int {
+  match prospect_seen(grove, site, brood).fate {
+    :lasts => Int.max_value()
+    :eaten(year) | :no_twigs(year) | :fades(year) => year
+  }
+}
+
+// This makes the move in earnest.
+fn trial_seen(take game: Game, from: Site, to: Site, cycle: Cycle, share: Share) -> Trial? {
+  before = copy game.forest.groves[to]
+  game.perform(:carry(from, to, cycle, share)) catch _ { return none }
+  after = game.forest.groves[to]
+  var harmed = List<Cycle>()
+  for other in 2..=19 {
+    if before.broods.any(
+      brood => brood.cycle == other
+        and last_year_seen(after, to, brood) < last_year_seen(before, to, brood)
+    ) {
+      harmed.push(other)
+    }
+  }
+
+  Trial { prospect: prospect_seen(after, to, Brood { cycle, laid: game.year(), count: 0 }), harmed }
+}
+
+test "what each wood says of a twig in hand is what comes of hanging it there" {
+  set_time_limit(2m)
+  game = replay(long_game_until(each(7, 11, 21, 35, 56, 68, 146, 159, 276, 967)))
+    else panic("the game can't be replayed")
+  for from, grove in game.forest.groves {
+    for twig in grove.twigs() {
+      for to in 0..6 {
+        for share in [Share.all, :half] {
+          expect try_carrying(game.forest, from, to, twig.cycle, share)
+            == trial_seen(game, from, to, twig.cycle, share)
+        }
+      }
+    }
+  }
 }
