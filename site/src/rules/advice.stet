@@ -2,7 +2,7 @@
 import ./brood { Cycle }
 import ./game { Year }
 import ./honors { Honor, Standing }
-import ./mating { hybrids }
+import ./mating { can_beget, hybrids }
 import ./outlook { Collision }
 
 pub type Hint =
@@ -94,19 +94,52 @@ fn hint_for(
   :breed_more(how_to_breed(wanted, living, ever_had, coming))
 }
 
+// No two different cycles among these have that one as a hybrid.
+spec fn cannot_make(cycles: [Cycle], wanted: Cycle) -> Bool {
+  every mother in cycles {
+    every father in cycles { mother == father or not can_beget(mother, father, wanted) }
+  }
+}
+
 fn how_to_breed(
   wanted: Cycle,
   living: [Cycle],
   ever_had: [Cycle],
   coming: [Collision],
 ) -> Breeding {
+  // A collision is awaited whenever one is coming that lays the cycle, and it's the first of them.
+  claim (result is :await_birth(..)) == any collision in coming { collision.hybrids.has(wanted) }
+  claim if result is :await_birth(collision, _) {
+    coming.first_where(other => other.hybrids.has(wanted)) == collision
+  }
+
+  // The parents that are named are alive and do make it, and none are named only if none do.
+  claim if result is :cross(pairs) {
+    pairs.size > 0 and every pair in pairs {
+      living.has(pair.0)
+        and living.has(pair.1)
+        and pair.0 != pair.1
+        and can_beget(pair.0, pair.1, wanted)
+    }
+  }
+
+  claim if result == :out_of_reach { cannot_make(living, wanted) }
+
   if coming.first_where(collision => collision.hybrids.has(wanted)) is some(collision) {
     return :await_birth(collision, not ever_had.has(wanted))
   }
 
   var pairs = List<(Cycle, Cycle)>()
   for at, father in living {
-    for mother in living[..at] {
+    invariant if pairs.is_empty() { cannot_make(living[..at], wanted) }
+
+    for before, mother in living[..at] {
+      invariant if pairs.is_empty() {
+        cannot_make(living[..at], wanted) and every i in 0..before {
+          living[i] == father or not can_beget(living[i], father, wanted)
+        }
+      }
+
       if hybrids(mother, father).has(wanted) { pairs.push((mother, father)) }
     }
   }

@@ -1,3 +1,8 @@
+import ./game { replay }
+import ./helpers { Turn, play_turns }
+import ./long_game { long_game_until }
+import ./mating { every_cycle }
+
 test "the ledger after seven years, worked by hand" {
   var game = Game()
   for _ in 2..=7 { game.pass_year() }
@@ -13,4 +18,46 @@ test "a cycle that has died out stays in the ledger" {
   var game = Game()
   for _ in 2..=22 { game.pass_year() }
   expect ledger_of(game).map(lineage => lineage.is_living()) == [false, true, true, false]
+}
+
+// This goes through the whole history afresh for each cycle.
+fn plain_lineage(game: Game, cycle: Cycle) -> Lineage? {
+  var seen = List<Int>(), swarms = List<Int>()
+  for year in game.history {
+    for summer in year.summers {
+      came_up = summer.emerged.any(brood => brood.cycle == cycle)
+      if came_up { swarms.push(year.number) }
+      if came_up or summer.clutches.any(clutch => clutch.cycle == cycle) { seen.push(year.number) }
+    }
+  }
+
+  broods = game.forest.groves.flat_map(grove => grove.broods.filter(brood => brood.cycle == cycle))
+  Lineage {
+    cycle,
+    first_seen: try seen.min(),
+    last_swarm: swarms.max(),
+    swarms: swarms.size,
+    waiting: broods.sum(brood => Int(brood.count)),
+  }
+}
+
+fn expect_true_ledger(game: Game) {
+  ledger = ledger_of(game)
+  expect ledger == every_cycle().filter_map(cycle => plain_lineage(game, cycle))
+
+  // The advice is told what lives by the ledger, so no brood may be missing from it.
+  expect ledger.filter(lineage => lineage.is_living()).map(lineage => lineage.cycle)
+    == every_cycle().filter(
+      cycle => game.forest.groves.any(grove => grove.broods.any(brood => brood.cycle == cycle))
+    )
+}
+
+test "each year, and after each move, the ledger agrees with a plain count" (turns: List<Turn>) {
+  play_turns(turns, expect_true_ledger)
+}
+
+test "the ledger agrees with a plain count in a game of a thousand years" {
+  expect_true_ledger(
+    replay(long_game_until(each(60, 300, 1000))) else panic("the game can't be replayed")
+  )
 }

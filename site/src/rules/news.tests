@@ -115,3 +115,44 @@ test "each year, and after each move, the warnings are of just the cycles that a
 test "the warnings are true all through a game of a thousand years" {
   play_long_game(expect_true_warnings)
 }
+
+// Lets a year pass, and compares its news with the forest as it was the year before.
+fn expect_true_news(before: Game) {
+  var game = copy before
+  game.pass_year()
+  if game.is_over() { return }
+  news = news_in(game)
+  for site, grove in game.forest.groves {
+    expect news.fallen.has(site)
+      == (before.forest.groves[site].wood is not none and grove.wood is none)
+  }
+
+  expect news.newborn == every_cycle().filter(
+    cycle => eggs_in_twigs(game.forest, cycle) >= 1500
+      and before.forest.groves.all(grove => grove.broods.all(brood => brood.cycle != cycle))
+  )
+}
+
+test "a hybrid is new if the forest had none the year before, and a wood has fallen if it stood" (
+  turns: List<Turn>,
+) {
+  play_turns(turns, expect_true_news)
+}
+
+test "the news of hybrids and woods is true all through a game of a thousand years" {
+  play_long_game(expect_true_news)
+}
+
+test "a silent forest is turned back to its last 1,500 eggs, and not to a few that came later" {
+  // Of the last 6,016 5s, 1,128 end up in Chestnut Dell, where the birds leave 64 pairs.
+  var game = Game()
+  game.wait_until(121)
+  game.perform(:carry(1, 2, 5, :all))
+  for _ in 0..2 { game.perform(:carry(2, 1, 5, :half)) }
+  game.perform(:carry(2, 0, 5, :half))
+  game.perform(:carry(0, 2, 5, :half))
+  game.wait_until(126)
+  expect eggs_in_twigs(game.forest, 5) == 512
+  game.wait_until(131)
+  expect game.forest.is_silent() and last_chance(game) == 121
+}
