@@ -12,6 +12,12 @@ pub data Held { from: Site, cycle: Cycle }
 pub var held: Held? = none
 pub var share = Share.all
 
+// A twig in hand is still hanging in its grove, and the years wait for it.
+tested claim if @held is some(twig) {
+  not clock.is_running
+    and keeper.game.forest.groves[twig.from].twigs().any(eggs => eggs.cycle == twig.cycle)
+}
+
 pub fn pick_up(twig: Held) {
   clock.pause()
   @held = twig

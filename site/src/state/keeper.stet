@@ -28,6 +28,9 @@ pub live news = news_of(@game, @forecast)
 pub live can_undo = @steps.can_undo()
 pub live can_redo = @steps.can_redo()
 
+// Whatever has just happened, the game that is shown is the one that was last given to be saved.
+tested claim saving.journal == @game.journal()
+
 // A year that has passed or can be foreseen.
 pub fn known_year(number: Int) -> Year? {
   if number <= @game.year() { return @game.history.get(number - 1) }

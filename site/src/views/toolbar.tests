@@ -1,4 +1,6 @@
-import test_tabs { css, wait }
+import json
+import test_tabs { BrowserTab, css, wait }
+import ../rules/game { Entry, Journal }
 import ./helpers { carry, open_game, pass_years, twigs_in, year_of }
 
 with test_tabs
@@ -30,6 +32,45 @@ test "Undo goes back to just before the last move, and Redo returns" {
   expect tab.texts(css(".acorns")) == ["1 acorn"]
   tab.click("Redo")
   expect year_of(tab) == 3
+}
+
+fn expect_game(tab: BrowserTab, year: Int, entries: List<Entry>) {
+  saved = tab.stored(:local, "forest") else panic("nothing is saved")
+  expect year_of(tab) == year and json.decode<Journal>(saved) == Journal { year, entries }
+}
+
+test "Undo and Redo go through several moves in order, and each stop is saved" {
+  planting = Entry { year: 1, deed: :plant(5) }
+  carrying = Entry { year: 3, deed: :carry(0, 5, 4, :all) }
+  tab = open_game()
+  tab.click("Plant a wood in Far Oaks")
+  pass_years(tab, 2)
+  carry(tab, 4, "Alder Hollow", "Far Oaks")
+  pass_years(tab, 1)
+  expect_game(tab, 4, [planting, carrying])
+  tab.click("Undo")
+  expect_game(tab, 3, [planting])
+  tab.click("Undo")
+  expect_game(tab, 1, [])
+  expect tab.is_disabled("Undo")
+  tab.click("Redo")
+  expect_game(tab, 3, [planting])
+  tab.click("Redo")
+  expect_game(tab, 4, [planting, carrying])
+
+  // Another move takes the place of the one that was undone.
+  tab.click("Undo")
+  tab.click("Plant a wood in Dogwood Bend")
+  expect_game(tab, 3, [planting, Entry { year: 3, deed: :plant(3) }])
+  expect tab.is_disabled("Redo")
+}
+
+test "a move that's refused leaves nothing to undo" {
+  tab = open_game()
+  tab.drag("Twig of 5s in Beech Hill", css("#plot-3"))
+  expect twigs_in(tab, 1) == ["5 40k"] and tab.is_disabled("Undo")
+  tab.drag("Twig of 5s in Beech Hill", css("#plot-2"))
+  expect twigs_in(tab, 2) == ["5 40k"] and tab.is_enabled("Undo")
 }
 
 test "Undo empties the keeper's hand, since the twig may no longer be there" {
@@ -73,6 +114,29 @@ test "two tabs keep one forest, and neither can undo the other's moves" {
   wait(200ms)
   expect twigs_in(first, 5) == ["5 40k"] and first.count(css(".landing")) == 0
   expect first.is_disabled("Undo")
+}
+
+test "a move in one tab stops the years that are running in another, and neither is lost" {
+  (first, second) = (open_game(), open_game())
+  first.click("Play")
+  wait(1200ms)
+  second.click("Plant a wood in Far Oaks")
+  wait(2s)
+  planting = Entry { year: 3, deed: :plant(5) }
+  for tab in [first, second] {
+    expect_game(tab, 3, [planting])
+    expect tab.is_visible("Play") and tab.texts(css(".acorns")) == ["1 acorn"]
+  }
+}
+
+test "if the browser has no room for the save, the keeper is told and can play on" {
+  tab = open_game()
+  tab.set_storage_full(true)
+  tab.click("Plant a wood in Far Oaks")
+  expect tab.is_visible("Your changes couldn't be saved on this device.")
+  tab.set_storage_full(false)
+  pass_years(tab, 1)
+  expect_game(tab, 2, [Entry { year: 1, deed: :plant(5) }])
 }
 
 test "the years run through the news if the keeper would rather" {
