@@ -131,8 +131,6 @@ fn how_to_breed(
 
   var pairs = List<(Cycle, Cycle)>()
   for at, father in living {
-    invariant if pairs.is_empty() { cannot_make(living[..at], wanted) }
-
     for before, mother in living[..at] {
       invariant if pairs.is_empty() {
         cannot_make(living[..at], wanted) and every i in 0..before {

@@ -35,14 +35,6 @@ pub spec fn are_distinct(broods: [Brood]) -> Bool {
   }
 }
 
-// Among distinct broods, each is the whole of its cohort.
-pub proof fn is_whole_cohort(broods: [Brood], at: Int) {
-  require are_distinct(broods) and 0 <= at < broods.size
-  claim cohort_size(broods, broods[at].cycle, broods[at].laid) == broods[at].count
-
-  prove cohort_size(broods.without(at), broods[at].cycle, broods[at].laid) == 0
-}
-
 pub spec fn differ_in_cycle(broods: [Brood]) -> Bool {
   every i, one in broods {
     every j, other in broods { i == j or one.cycle != other.cycle }

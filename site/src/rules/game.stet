@@ -228,11 +228,7 @@ fn Game.reach(edit self, year: Int) -> Bool {
   claim result == (@forest.year == year)
   claim if not result and old @forest.year <= year { played(@entries, year) is none }
 
-  while @year() < year and not @is_over() {
-    invariant @entries == old @entries and (old @forest.year > year or @forest.year <= year)
-
-    @pass_year()
-  }
+  while @year() < year and not @is_over() { @pass_year() }
 
   proof stays_ended(@entries, @forest.year, year)
   @year() == year

@@ -229,7 +229,6 @@ pub fn Grove.cut_twig(edit self, cycle: Cycle, share: Share) -> Brood? {
   }
 
   at = try @broods.find_where(brood => brood.cycle == cycle and brood.laid == @year)
-  proof brood.is_whole_cohort(@broods, at)
   if share == :all { return @broods.remove(at) }
   half = @broods[at].count / 2
   if half < mating.smallest_clutch { return none }

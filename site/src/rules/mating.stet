@@ -183,7 +183,6 @@ pub proof fn collisions_give_hybrids(
 
   one_father_counts(adults[one], adults, other, hybrid)
   one_father_counts(adults[other], adults, one, hybrid)
-  two_mothers_count(adults, adults, one, other, hybrid)
   fills_a_twig(
     eggs_in_all(adults, room),
     adults[one].count,
@@ -191,5 +190,4 @@ pub proof fn collisions_give_hybrids(
     ways_to_beget(adults, hybrid),
     population(adults),
   )
-  prove eggs_due(adults, room, hybrid) >= 100
 }

@@ -37,11 +37,6 @@ pub fn forecast(take forest: Forest) -> List<Year> {
   for number in forest.year + 1..=min(forest.year + years_foreseen, last_year) {
     invariant number == forest.year + 1 and forest.year == old forest.year + years.size
     invariant left_alone(old forest, years.size) == forest
-    invariant every ahead, year in years {
-      year.number == old forest.year + ahead + 1
-        and year.summers.size == 6
-        and year_after(old forest, ahead) == year
-    }
 
     years.push(Year { number, summers: forest.pass_year() })
   }

@@ -38,11 +38,10 @@ proof fn passes_each_year(entries: [Entry], year: Int, back: Int) {
 
   if entries.last() is some(last) and last.year == year {
     passes_each_year(entries[..entries.size - 1], year, back)
-    prove entries.filter(entry => entry.year < back)
-      == entries[..entries.size - 1].filter(entry => entry.year < back)
   } else if back < year {
     passes_each_year(entries, year - 1, back)
   } else {
+    // Every entry is from an earlier year, so none is left out.
     filter_all(entries, entry => entry.year < back)
   }
 }

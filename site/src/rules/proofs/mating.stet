@@ -69,23 +69,10 @@ proof fn due_below_is_bounded(adults: [Brood], room: Int, end: Int) {
   claim due_below(adults, room, end) * (2 * population(adults) * population(adults))
     <= eggs_in_all(adults, room) * ways_below(adults, adults, end)
 
-  ways_below_are_bounded(adults, adults, end)
   if end > 2 {
     due_below_is_bounded(adults, room, end - 1)
     ways_below_grow(adults, adults, end - 1)
-    rounds_down(
-      due_below(adults, room, end - 1),
-      eggs_in_all(adults, room),
-      ways_below(adults, adults, end - 1),
-      ways_to_beget(adults, end - 1),
-      2 * population(adults) * population(adults),
-    )
   }
-}
-
-proof fn rounds_down(laid: Int, eggs: Int, ways: Int, more: Int, all_ways: Int) {
-  require all_ways > 0 and eggs >= 0 and more >= 0 and laid * all_ways <= eggs * ways
-  claim (laid + eggs * more / all_ways) * all_ways <= eggs * (ways + more)
 }
 
 proof fn eggs_due_fit(adults: [Brood], room: Int, end: Int) {
@@ -100,14 +87,6 @@ proof fn one_father_counts(mother: Brood, fathers: [Brood], at: Int, child: Int)
   require 0 <= at < fathers.size
   claim ways_with(mother, fathers, child)
     >= mother.count * fathers[at].count * share_of_two(mother.cycle, fathers[at].cycle, child)
-
-  prove ways_with(mother, fathers.without(at), child) >= 0
-}
-
-proof fn two_mothers_count(mothers: [Brood], fathers: [Brood], one: Int, other: Int, child: Int) {
-  require 0 <= one < mothers.size and 0 <= other < mothers.size and one != other
-  claim mothers.sum(mother => ways_with(mother, fathers, child))
-    >= ways_with(mothers[one], fathers, child) + ways_with(mothers[other], fathers, child)
 }
 
 proof fn fills_a_twig(eggs: Int, mothers: Int, fathers: Int, ways: Int, crowd: Int) {
