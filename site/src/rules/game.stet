@@ -97,6 +97,7 @@ pub spec fn played(entries: [Entry], year: Int) -> Played? {
 
 pub fn Game.new() -> Game {
   claim result.year() == 1 and result.entries.is_empty()
+  claim follows_the_rules(Forest(), result.history[0].summers, result.forest)
 
   var forest = Forest()
   summers = forest.pass_year()
