@@ -63,42 +63,83 @@ Nothing is left to chance, so the forecast, which sees 140 years ahead, is exact
 
 ## What's proved
 
-These hold for every forest, whenever the call returns. The claims are in site/src/rules/.
+These hold for every forest, whenever the call returns. That no call panics or runs for ever is only
+tested. The claims are in site/src/rules/, and the longer proofs in its proofs/.
 
-- Each year, in each grove, just the broods that were laid a cycle ago come up. The others stay as
-  they were, and none is ever overdue.
-- Every egg is dated with the year it's laid. Its cycle is one that comes from two broods, or one,
-  that came up in that grove that year and had survivors.
+**A year in a grove**
+
+- Just the broods that were laid a cycle ago come up. The others stay as they were, and none is ever
+  overdue. A grove has one brood for each cycle and year, of at least 100, so a collision is always
+  of different cycles.
 - The birds eat their appetite, or everything if there's less. Each brood loses its share of that to
   within one insect, and never more than it would have lost alone.
-- A flock that eats its fill is larger the next year.
-- A brood that comes up alone breeds true, and lays all that its numbers and the twigs allow, if
-  that makes a clutch. This is proved of the function that lays the eggs. That a grove tells it the
-  right number of twigs is only tested.
-- Carrying loses no eggs, makes none, and changes no egg's cycle or year. It moves nothing that is
-  underground. A whole twig can always be carried to another standing wood, and arrives whole. A
-  move that is refused changes nothing.
-- Planting succeeds just when there's a clearing and an acorn. It costs one, and disturbs no brood.
-- A game never goes past year 1,000.
+- A flock that eats its fill grows by half, and none grows by more. One that eats nothing shrinks,
+  but never below 40. The exact number follows a formula that the claim repeats.
+- Every egg is dated with the year it's laid. Its cycle is one that comes from two broods, or one,
+  that came up in that grove that year and had survivors.
+- Each cycle gets just the eggs that rule 5 gives it, rounded down, or none if that's under 100.
+  Together they never outnumber the twigs. A brood that comes up alone breeds true, and a collision
+  gives each hybrid from 2 to 19 whose part would fill a twig.
+- A wood gains twigs for 2,000 eggs a year until it's 20, and falls at 220. None springs up by
+  itself. An acorn comes every 40 years.
+
+**The keeper's moves**
+
+- A twig, or half of one, can be carried just when it has at least 100 eggs and goes to another
+  standing wood. Just those eggs move, and keep their cycle and year. Nothing else changes: no other
+  brood, flock or wood, and no acorn.
+- Planting succeeds just when there's a clearing and an acorn. It costs one, and changes nothing but
+  that grove's wood.
+- A move that is refused changes nothing.
+
+**The game**
+
+- The move that's asked for is the one that's made and written in the journal. Each year, the
+  history gains the summers that the groves really had, and keeps the earlier ones.
+- The years stop at 1,000 or when no brood is left, and no sooner.
+- Replaying a game's journal gives the very same game. A game can be turned back to any of its
+  years, and then has the history up to that year and the moves from before it.
+- The JSON of a game's journal reads back as that journal, and one that couldn't have been played is
+  refused. This takes the browser's JSON parser on trust.
+- The forecast has the next 140 years, or all that are left, and they're just the years that come if
+  the keeper does nothing more.
+
+**What the keeper is told**
+
+Each of these is proved of a function, for whatever it's given. That the page gives it the right
+forecast, honors and lists of cycles, and puts its answer in the right words, is only tested.
+
 - Until the game ends, the news names every cycle that has its last chance, either as that or as a
-  new hybrid, and never as both. It gives no other cycle a last chance. This is proved of the
-  function that reads the year's eggs and the forecast. That those are right, that a grove's eggs
-  of one cycle are rightly counted, that a hybrid is really new, and that the page shows the news
-  and stops for it, are only tested.
+  new hybrid, and never as both. It gives no other cycle a last chance.
+- A cycle is called a new hybrid just when it has 1,500 new eggs, none of it came up this year, and
+  each grove has just as many of it as were laid there this year.
 - There's advice as long as some honor is neither earned nor on course. For a chorus of a cycle that
   the forest has, it's to wait for the eggs if the cycle will lay again, and otherwise that it won't
   lay. Neither is said of any other cycle. A coming collision's eggs are called the first just when
-  the forest has never had their cycle. This is proved of the function that reads the honors, the
-  forecast and the cycles that the forest has and has had. That those are right, and that the strip
-  puts the advice in the right words, are only tested.
+  the forest has never had their cycle.
+- The way to breed a cycle is the first listed collision that lays it, if there is one. Otherwise
+  it's parents that are alive and do make it, and it's out of reach only if no two do.
+- A collision names just the cycles that came up in it, and just the others that were laid. Listing
+  the coming collisions is only tested.
+- An honor for one cycle's chorus is dated with a year in which 10,000 of it survive in one grove,
+  and has no date only if the history and the forecast have no such year. That it's the first such
+  year is only tested. An honor counts as earned just when its year has come.
+- A wood offers to take the twig in hand just when it can be carried there.
 
 ## What's only tested
 
-- How many of each hybrid a collision gives, and that it gives any. How much a flock grows or
-  shrinks by, how a wood ages, and that half a twig is half.
-- The forecast, the news of hybrids and fallen woods, the honors and the table of cycles.
-- Which honor the strip suggests, and which collision or parents it names.
-- Saving, Undo, turning back, and two tabs that share a forest.
+- The forest that a game begins with.
+- The list of collisions, each brood's fate, what a wood says would come of a twig, the news of
+  fallen woods, and that the forest had none of a new hybrid the year before. These are compared
+  with letting the years pass and watching, in a game of a thousand years and, but for the twigs'
+  trials, in drawn games. The table of cycles is compared with a plain count.
+- The other five honors, which honor the strip suggests, that it finds every pair of parents, and
+  the year that a silent forest offers to turn back to.
+- Which journal the page saves, and which it brings back for Undo, Redo, turning back or another
+  tab.
+- After every event in a page test: that the game which is shown is the one that was given to be
+  saved, that a twig in hand is still in its grove while the years wait, and that the years aren't
+  running through news. These three aren't checked in the released page.
 - What the page shows, and its controls. Page tests read back its figures and lists, and sample the
   canvases' pixels.
 - One whole game, which earns every honor, ends with the same birds, broods and counts of swarms as
