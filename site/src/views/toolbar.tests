@@ -1,6 +1,7 @@
 import json
 import test_tabs { BrowserTab, css, wait }
 import ../rules/game { Entry, Journal }
+import ../rules/long_game { long_game_until }
 import ./helpers { carry, open_game, pass_years, twigs_in, year_of }
 
 with test_tabs
@@ -127,6 +128,14 @@ test "a move in one tab stops the years that are running in another, and neither
     expect_game(tab, 3, [planting])
     expect tab.is_visible("Play") and tab.texts(css(".acorns")) == ["1 acorn"]
   }
+}
+
+test "a tab that missed another's saves doesn't write its old forest over them" {
+  tab = open_game()
+  newer = long_game_until(500)
+  tab.store(:local, "forest", json.encode(newer), is_heard: false)
+  pass_years(tab, 1)
+  expect_game(tab, 500, newer.entries)
 }
 
 test "if the browser has no room for the save, the keeper is told and can play on" {
