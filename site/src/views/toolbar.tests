@@ -138,6 +138,48 @@ test "a tab that missed another's saves doesn't write its old forest over them" 
   expect_game(tab, 500, newer.entries)
 }
 
+type Change = play | next_year | next_swarm | plant | carry | undo | redo | turn_back | start_over
+
+fn make(tab: BrowserTab, change: Change) {
+  match change {
+    :play => tab.click("Play")
+    :next_year => tab.click("Next year")
+    :next_swarm => tab.click("Next swarm")
+    :plant => tab.click("Plant a wood in Dogwood Bend")
+    :carry => carry(tab, 4, "Alder Hollow", "Chestnut Dell")
+    :undo => tab.click("Undo")
+    :redo => tab.click("Redo")
+    :turn_back => {
+      tab.press_in(css(".spiral"), "left")
+      tab.click("Turn back to it")
+    }
+    :start_over => {
+      tab.click("More")
+      tab.click("Start a new forest")
+      tab.click("Start over")
+    }
+  }
+}
+
+test "whatever is done in a tab that has fallen behind, it catches up and the save is kept" {
+  set_time_limit(2m)
+  change = Change.all[each(0..Change.all.size)]
+
+  // This leaves a move to undo, one to redo, and twigs and an acorn for another.
+  tab = open_game()
+  tab.click("Plant a wood in Far Oaks")
+  pass_years(tab, 2)
+  carry(tab, 4, "Alder Hollow", "Far Oaks")
+  tab.click("Undo")
+
+  newer = long_game_until(30)
+  tab.store(:local, "forest", json.encode(newer), is_heard: false)
+  make(tab, change)
+  wait(1s)
+  expect_game(tab, 30, newer.entries)
+  expect tab.is_visible("Play") and tab.is_disabled("Undo") and tab.is_disabled("Redo")
+}
+
 test "if the browser has no room for the save, the keeper is told and can play on" {
   tab = open_game()
   tab.set_storage_full(true)
