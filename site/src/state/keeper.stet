@@ -56,7 +56,7 @@ pub fn perform(deed: Deed) -> ignorable Bool {
 
 fn note_progress(earned_before: [Honor]) {
   @revision += 1
-  saving.save(@game.journal())
+  if not saving.save(@game.journal()) { return follow_other_tab() }
   for honor in @earned {
     if not earned_before.has(honor) { toasts.show("Honor earned: {honor.title}", kind: :success) }
   }
@@ -87,7 +87,7 @@ pub fn follow_other_tab() {
 
 fn go_to(journal: Journal) {
   show(journal)
-  saving.save(journal)
+  if not saving.save(journal) { follow_other_tab() }
 }
 
 fn show(journal: Journal) {

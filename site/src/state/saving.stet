@@ -14,7 +14,16 @@ live slot = storage.slot(
 // It can always be replayed, since one that can't is treated as unreadable.
 pub live journal = @slot.value
 
-pub fn save(latest: Journal) { @slot.set(latest) }
+// Returns false if another tab has saved something that this one hadn't heard of. That save is then
+// kept, and becomes the journal.
+pub fn save(latest: Journal) -> Bool {
+  known = copy @journal
+  @slot.change(saved => {
+    is_up_to_date = saved == known
+    if is_up_to_date { saved = copy latest }
+    is_up_to_date
+  })
+}
 
 task report_unreadable_save {
   run while @slot.is_unreadable

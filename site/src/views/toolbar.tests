@@ -15,11 +15,15 @@ test "a reload keeps the year and the keeper's moves" {
 }
 
 test "a save that couldn't have been played is set aside, and the keeper is told" {
+  text = each("not a journal", `{"year":900,"entries":[]}`)
   tab = open_game()
-  tab.store(:local, "forest", each("not a journal", `{"year":900,"entries":[]}`), is_heard: false)
+  tab.store(:local, "forest", text, is_heard: false)
   tab.reload()
   expect year_of(tab) == 1
   expect tab.has_text(css(".toast"), "The saved forest couldn't be read")
+  pass_years(tab, 1)
+  expect_game(tab, 2, [])
+  expect tab.stored(:local, "forest.unread") == text
 }
 
 test "Undo goes back to just before the last move, and Redo returns" {
@@ -188,6 +192,18 @@ test "if the browser has no room for the save, the keeper is told and can play o
   tab.set_storage_full(false)
   pass_years(tab, 1)
   expect_game(tab, 2, [Entry { year: 1, deed: :plant(5) }])
+}
+
+test "a save that is old for want of room isn't taken for another tab's" {
+  tab = open_game()
+  pass_years(tab, 1)
+  tab.set_storage_full(true)
+  tab.click("Plant a wood in Far Oaks")
+  pass_years(tab, 2)
+  expect year_of(tab) == 4 and tab.is_enabled("Undo")
+  tab.set_storage_full(false)
+  pass_years(tab, 1)
+  expect_game(tab, 5, [Entry { year: 2, deed: :plant(5) }])
 }
 
 test "the years run through the news if the keeper would rather" {
