@@ -40,3 +40,13 @@ test "a brood that is due after the last year can't be run to" {
   expect tab.is_enabled("Run to year 1000, for the 11s")
   expect tab.is_disabled("Run to year 1001, for the 19s")
 }
+
+test "a finished game isn't given up for a new forest without a yes" {
+  tab = open_saved(long_game_until(1000))
+  place = each("dialog", ".guide")
+  if place == ".guide" { tab.click("See the calendar") }
+  tab.click(css("{place} button", text: "New forest"))
+  tab.press("escape")
+  tab.reload()
+  expect year_of(tab) == 1000
+}
