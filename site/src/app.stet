@@ -12,6 +12,9 @@ import ./views/masthead { Masthead }
 import ./views/notebook { Notebook }
 import ./views/valley { Valley }
 
+// No button or key starts a new forest until the keeper has said yes.
+claim before keeper.start_over() { dialog.confirm returned true }
+
 view Page() {
   <main class="dark" on.keydown={commands.press(event)}>
     <Masthead/>
