@@ -1,4 +1,5 @@
-// The keyboard's shortcuts, and the help sheet that lists them.
+// The keyboard's shortcuts, and the commands that open a dialog.
+import widgets/dialog
 import widgets/shortcuts { Command }
 import ./clock
 import ./hand
@@ -38,3 +39,16 @@ pub fn open_help() {
 }
 
 pub fn close_help() { @shows_help = false }
+
+pub action ask_to_start_over() {
+  skip if running
+
+  clock.pause()
+  is_sure = await dialog.confirm(
+    "Start a new forest?",
+    detail: "Undo can bring this one back, until you leave the page.",
+    accept: "Start over",
+    is_destructive: true,
+  )
+  if is_sure { keeper.start_over() }
+}

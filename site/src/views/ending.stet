@@ -3,6 +3,7 @@ import widgets/dialog
 import ../rules/game { last_year }
 import ../rules/news
 import ../state/almanac
+import ../state/commands
 import ../state/keeper
 import ../words
 import ./badge { Badges }
@@ -57,5 +58,5 @@ pub view SecondChance() {
   if keeper.game.forest.is_silent() and news.last_chance(keeper.game) is some(year) {
     <button class="primary" on.click={keeper.turn_back_to(year)}>"Turn back to year {year}"</button>
   }
-  <button on.click={keeper.start_over()}>"New forest"</button>
+  <button on.click={commands.ask_to_start_over()}>"New forest"</button>
 }

@@ -30,6 +30,7 @@ test "time stops at the thousandth year" {
   expect year_of(tab) == 1000 and tab.is_disabled("Play") and tab.is_disabled("Next year")
   expect tab.attribute("All 1,000", "aria-pressed") == "true"
   tab.click("New forest")
+  tab.click("Start over")
   expect year_of(tab) == 1
 }
 
@@ -49,4 +50,15 @@ test "a finished game isn't given up for a new forest without a yes" {
   tab.press("escape")
   tab.reload()
   expect year_of(tab) == 1000
+}
+
+test "a yes in the ending starts a new forest, and leaves no dialog open" {
+  tab = open_saved(Journal { year: 126 })
+  tab.click(css("dialog button", text: "New forest"))
+  tab.press("escape")
+  expect tab.texts(css("dialog h2")) == ["The forest fell silent in year 126"]
+  tab.click(css("dialog button", text: "New forest"))
+  tab.click("Start over")
+  pass_years(tab, 1)
+  expect year_of(tab) == 2 and tab.count(css("dialog")) == 0
 }

@@ -1,6 +1,5 @@
 // The controls that aren't about time passing.
 import icons { Icon }
-import widgets/dialog
 import widgets/menus
 import ../state/clock
 import ../state/commands
@@ -44,20 +43,7 @@ pub view Toolbar() {
       >
         "Pause for news"
       </menus.CheckboxItem>
-      <menus.MenuItem on.click={ask_to_start_over()}>"Start a new forest"</menus.MenuItem>
+      <menus.MenuItem on.click={commands.ask_to_start_over()}>"Start a new forest"</menus.MenuItem>
     </menus.Menu>
   </div>
-}
-
-action ask_to_start_over() {
-  skip if running
-
-  clock.pause()
-  is_sure = await dialog.confirm(
-    "Start a new forest?",
-    detail: "Undo can bring this one back, until you leave the page.",
-    accept: "Start over",
-    is_destructive: true,
-  )
-  if is_sure { keeper.start_over() }
 }
