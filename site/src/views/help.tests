@@ -1,5 +1,6 @@
-import test_tabs { css, wait }
-import ./helpers { open_game, year_of }
+import test_tabs { BrowserTab, css, wait }
+import ../rules/game { Journal }
+import ./helpers { open_game, open_saved, year_of }
 
 with test_tabs
 
@@ -28,4 +29,24 @@ test "each shortcut does what the help says" {
   expect year_of(tab) == 5 and tab.is_visible("Pause")
   tab.press("?")
   expect tab.is_visible("How to keep a forest")
+}
+
+fn hold(tab: BrowserTab, key: Str) {
+  tab.key_down(key)
+  for _ in 0..8 { tab.key_repeat(key) }
+  tab.key_up(key)
+}
+
+test "holding the key for the next swarm doesn't run past a last chance" {
+  tab = open_saved(Journal { year: 16 })
+  hold(tab, "s")
+  wait(1s)
+  expect year_of(tab) == 19 and tab.has_text(css(".guide"), "Last chance for the 3s.")
+}
+
+test "the key for Pause stops the years, however long it's held" {
+  tab = open_game()
+  tab.click("Play")
+  hold(tab, "p")
+  expect year_of(tab) == 2 and tab.is_visible("Play")
 }
