@@ -1,5 +1,6 @@
 import test_tabs { BrowserTab, css, wait }
 import ../rules/game { Journal }
+import ../state/commands
 import ./helpers { open_game, open_saved, year_of }
 
 with test_tabs
@@ -49,4 +50,24 @@ test "the key for Pause stops the years, however long it's held" {
   tab.click("Play")
   hold(tab, "p")
   expect year_of(tab) == 2 and tab.is_visible("Play")
+}
+
+test "no shortcut that's held down takes the years past any kind of news" {
+  set_time_limit(2m)
+
+  // These years have a new hybrid, a last chance and a fallen wood.
+  news_year = each(7, 19, 90)
+  letters = commands.all.filter(command => command.keys.size == 1 and command.id != :help)
+  tab = open_saved(Journal { year: news_year - 1 })
+  hold(tab, letters[each(0..letters.size)].keys)
+  wait(1s)
+  expect year_of(tab) == news_year
+}
+
+test "nor does Enter, held on a button that passes the years" {
+  tab = open_saved(Journal { year: 18 })
+  tab.focus(each("Play", "Next year", "Next swarm"))
+  hold(tab, "enter")
+  wait(1s)
+  expect year_of(tab) == 19
 }
