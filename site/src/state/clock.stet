@@ -18,6 +18,7 @@ var run: Run? = none
 
 pub live is_running = @run is not none
 pub live speed = if @run is some(:hurrying_to(_)) { Pace.swift } else { @pace }
+pub live waits_for_news = @pauses_for_news and not keeper.news.is_empty()
 
 // Whatever has just happened, the years aren't left running in one that has news to stop for.
 tested claim if @is_running and @pauses_for_news { keeper.news.is_empty() }
@@ -49,7 +50,7 @@ pub fn set_pauses_for_news(is_on: Bool) {
 }
 
 fn pause_for_any_news() {
-  if @pauses_for_news and not keeper.news.is_empty() { pause() }
+  if @waits_for_news { pause() }
 }
 
 // The first year passes at once, so that a press is always answered.

@@ -22,6 +22,7 @@ var listener = shortcuts.Listener()
 
 pub fn press(key: KeyEvent) {
   order = @listener.press(key, all) else return
+  if key.repeat and not may_repeat(order) { return }
   match order {
     :play => clock.toggle()
     :next_year => clock.step()
@@ -30,6 +31,15 @@ pub fn press(key: KeyEvent) {
     :undo => keeper.undo()
     :redo => keeper.redo()
     :help => open_help()
+  }
+}
+
+// A key that's held down goes on pressing, but it takes a new press to go past the news.
+fn may_repeat(order: Order) -> Bool {
+  match order {
+    :play => false
+    :next_year | :next_swarm => not clock.waits_for_news
+    :put_back | :undo | :redo | :help => true
   }
 }
 

@@ -71,3 +71,14 @@ test "nor does Enter, held on a button that passes the years" {
   wait(1s)
   expect year_of(tab) == 19
 }
+
+test "a held key goes on from a new press, and through the news if the keeper would rather" {
+  tab = open_saved(Journal { year: 7 })
+  hold(tab, "n")
+  expect year_of(tab) == 16
+  tab.click("More")
+  tab.click("Pause for news")
+  tab.press("escape")
+  hold(tab, "n")
+  expect year_of(tab) == 25
+}
