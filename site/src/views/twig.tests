@@ -1,4 +1,4 @@
-import test_tabs { BrowserTab, css }
+import test_tabs { BrowserTab, css, wait }
 import ./helpers { carry, open_game, pass_years, twigs_in }
 
 with test_tabs
@@ -47,6 +47,24 @@ test "a twig that is dropped anywhere but in another wood goes back" {
   expect not is_empty_handed(tab)
   tab.pointer_up()
   expect twigs_in(tab, 1) == ["5 40k"] and is_empty_handed(tab)
+}
+
+// The strip then lies over the first three woods, and the controls over the last three groves.
+fn open_scrolled_on_a_phone() -> BrowserTab {
+  tab = open_game()
+  tab.resize(390, 700)
+  tab.scroll_by(css("h1"), 0.0, 300.0)
+  wait(500ms)
+  tab
+}
+
+test "on a phone, a twig that is dropped on Put it back goes back" {
+  tab = open_scrolled_on_a_phone()
+  tab.finger_down("Twig of 3s in Alder Hollow", 10.0, 10.0)
+  tab.finger_move(css("#plot-0"), 60.0, 300.0)
+  tab.finger_move("Put it back", 40.0, 10.0)
+  tab.finger_up()
+  expect twigs_in(tab, 0) == ["3 20k"] and is_empty_handed(tab)
 }
 
 test "Escape calls off a drag" {
