@@ -1,4 +1,4 @@
-import test_tabs { BrowserTab, css, wait }
+import test_tabs { BrowserTab, becomes_true, css, wait }
 import ./helpers { carry, open_game, pass_years, twigs_in }
 
 with test_tabs
@@ -65,6 +65,33 @@ test "on a phone, a twig that is dropped on Put it back goes back" {
   tab.finger_move("Put it back", 40.0, 10.0)
   tab.finger_up()
   expect twigs_in(tab, 0) == ["3 20k"] and is_empty_handed(tab)
+}
+
+test "on a phone, a twig is hung in just the wood that shows where it's dropped" {
+  set_time_limit(2m)
+  tab = open_scrolled_on_a_phone()
+  covers = [tab.bounding_box(css(".guide")), tab.bounding_box(css(".controls"))]
+
+  // Between them, these two woods run from behind the strip to behind the controls.
+  for site in [1, 4] {
+    plot = tab.bounding_box(css("#plot-{site}"))
+    for step in 0..10 {
+      y = 20.0 + 73.0 * F64(step)
+      if not (plot.y <= y < plot.y + plot.height) { continue }
+      tab.finger_down("Twig of 3s in Alder Hollow", 10.0, 10.0)
+      tab.finger_move(css("#plot-{site}"), 60.0, y - plot.y)
+      tab.finger_up()
+      shows = covers.all(cover => not (cover.y <= y < cover.y + cover.height))
+      expect twigs_in(tab, site).has("3 20k") == shows
+      expect twigs_in(tab, 0).has("3 20k") != shows and is_empty_handed(tab)
+      tab.press("ctrl+z")
+
+      // This lets the honor's toast go, which would be a third cover.
+      if shows {
+        expect becomes_true(20s, () => tab.count(css(".toast")) == 0)
+      }
+    }
+  }
 }
 
 test "Escape calls off a drag" {
