@@ -1,6 +1,6 @@
 // A twig of this year's eggs. It can be dragged to another grove, or pressed to pick it up.
+import browser
 import icons { Icon }
-import page
 import ../paint/colors { color_of }
 import ../rules/brood { Brood }
 import ../rules/forest { Site, grove_count }
@@ -85,11 +85,14 @@ pub view Twig(site: Site, eggs: Brood, among: Int) {
   </button>
 }
 
+// It's none where something lies over the valley, as the strip and the controls do on a phone.
 fn site_under(event: PointerEvent) -> Site? {
+  layers = document.elements_from_point(event.client_x, event.client_y)
+
+  // The twig that's being dragged is under the pointer too, and still belongs to its own grove.
+  top = try layers.first_where(layer => layer.closest(".twig") is none)
   for site in 0..grove_count {
-    box = page.rect("#plot-{site}") else continue
-    (x, y) = (event.client_x - box.x, event.client_y - box.y)
-    if 0.0 <= x < box.width and 0.0 <= y < box.height { return site }
+    if top.closest("#plot-{site}") is not none { return site }
   }
 
   none
