@@ -186,3 +186,13 @@ test "the strip has room for the warning and three pairs of parents" {
   (strip, text) = (tab.bounding_box(css(".guide")), tab.bounding_box(css(".guide > div")))
   expect text.y + text.height <= strip.y + strip.height
 }
+
+const promise_of_year_seven = "watch the 3s and 4s of Alder Hollow meet in year 7"
+
+test "the welcome doesn't promise a meeting that the keeper has called off" {
+  tab = open_game()
+  expect tab.has_text(css(".guide"), promise_of_year_seven)
+  carry(tab, 3, "Alder Hollow", "Chestnut Dell")
+  expect not tab.has_text(css(".guide"), promise_of_year_seven)
+  expect hint(tab) == cross_threes_and_fours
+}
