@@ -1,5 +1,8 @@
+import json
 import test_tabs { BrowserTab, css, wait }
-import ../rules/game { Entry, Journal }
+import ../rules/brood { cycles_of }
+import ../rules/game { Entry, Game, Journal, replay }
+import ../rules/grove { Share }
 import ./helpers { carry, open_game, open_saved, pass_years, twigs_in, year_of }
 
 with test_tabs
@@ -195,4 +198,23 @@ test "the welcome doesn't promise a meeting that the keeper has called off" {
   carry(tab, 3, "Alder Hollow", "Chestnut Dell")
   expect not tab.has_text(css(".guide"), promise_of_year_seven)
   expect hint(tab) == cross_threes_and_fours
+}
+
+test "after any first twig, the welcome's meeting is promised just if it then comes" {
+  set_time_limit(2m)
+  tab = open_game()
+  for from, home in Game().forest.groves {
+    for twig in home.twigs() {
+      for to in 0..6 {
+        for share in [Share.all, :half] {
+          entries = [Entry { year: 1, deed: :carry(from, to, twig.cycle, share) }]
+          later = replay(Journal { year: 7, entries }) else continue
+          tab.store(:local, "forest", json.encode(Journal { year: 1, entries }))
+          wait(200ms)
+          expect tab.has_text(css(".guide"), promise_of_year_seven)
+            == (cycles_of(later.this_year().summers[0].emerged) == [3, 4])
+        }
+      }
+    }
+  }
 }
