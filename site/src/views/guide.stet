@@ -1,5 +1,6 @@
 // The strip above the valley, which says what needs the keeper now.
 import ../rules/advice { Breeding, Hint, advise }
+import ../rules/brood { cycles_of }
 import ../rules/honors { chorus_size }
 import ../state/hand
 import ../state/keeper
@@ -18,7 +19,7 @@ pub view Guide() {
       <div role="status">
         if not keeper.news.is_empty() {
           <Bulletin/>
-        } else if keeper.game.year() == 1 {
+        } else if keeper.game.year() == 1 and is_first_meeting_foreseen() {
           <Welcome/>
         } else {
           <NextStep/>
@@ -26,6 +27,11 @@ pub view Guide() {
       </div>
     }
   </div>
+}
+
+// The welcome promises this meeting, which a move in year 1 can call off.
+fn is_first_meeting_foreseen() -> Bool {
+  keeper.known_year(7) is some(year) and cycles_of(year.summers[0].emerged) == [3, 4]
 }
 
 view Welcome() {
