@@ -51,6 +51,28 @@ spec fn remembers(hint: Hint, honor: Honor, ever_had: [Cycle]) -> Bool {
   }
 }
 
+// The parents that are named are alive and do make it, and none are named only if none do.
+spec fn names_parents(breeding: Breeding, wanted: Cycle, living: [Cycle]) -> Bool {
+  match breeding {
+    :await_birth(collision, _) => collision.hybrids.has(wanted)
+    :cross(pairs) => pairs.size > 0 and every pair in pairs {
+      living.has(pair.0)
+        and living.has(pair.1)
+        and pair.0 != pair.1
+        and can_beget(pair.0, pair.1, wanted)
+    }
+    :out_of_reach => cannot_make(living, wanted)
+  }
+}
+
+spec fn can_be_followed(hint: Hint, honor: Honor, living: [Cycle]) -> Bool {
+  match hint {
+    :breed(breeding) | :breed_more(breeding) =>
+      honor.cycle is some(cycle) and names_parents(breeding, cycle, living)
+    else => true
+  }
+}
+
 // It's about the first honor that the keeper isn't yet on course for, passing over any cycle that
 // the forest is without and can't breed yet, while there's another that it has or can breed.
 pub fn advise(
@@ -62,6 +84,12 @@ pub fn advise(
   claim (result is none) == standings.all(standing => standing.year is not none)
   claim if result is some(advice) { is_truthful(advice.hint, advice.honor, living, forecast) }
   claim if result is some(advice) { remembers(advice.hint, advice.honor, ever_had) }
+  claim if result is some(advice) { can_be_followed(advice.hint, advice.honor, living) }
+
+  // Nobody is sent after an honor that they have, or are on course for.
+  claim if result is some(advice) {
+    any standing in standings { standing.honor == advice.honor and standing.year is none }
+  }
 
   coming = outlook.collisions(forecast)
   open = standings.filter(standing => standing.year is none).map(standing => Advice {
@@ -84,6 +112,7 @@ fn hint_for(
   coming: [Collision],
 ) -> Hint {
   claim is_truthful(result, honor, living, forecast) and remembers(result, honor, ever_had)
+  claim can_be_followed(result, honor, living)
 
   wanted = honor.cycle else return :plain
   if not living.has(wanted) {
@@ -113,17 +142,7 @@ fn how_to_breed(
     coming.first_where(other => other.hybrids.has(wanted)) == collision
   }
 
-  // The parents that are named are alive and do make it, and none are named only if none do.
-  claim if result is :cross(pairs) {
-    pairs.size > 0 and every pair in pairs {
-      living.has(pair.0)
-        and living.has(pair.1)
-        and pair.0 != pair.1
-        and can_beget(pair.0, pair.1, wanted)
-    }
-  }
-
-  claim if result == :out_of_reach { cannot_make(living, wanted) }
+  claim names_parents(result, wanted, living)
 
   if coming.first_where(collision => collision.hybrids.has(wanted)) is some(collision) {
     return :await_birth(collision, not ever_had.has(wanted))

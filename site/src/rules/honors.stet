@@ -50,6 +50,15 @@ pub fn standings(game: Game, forecast: [Year]) -> List<Standing> {
     }
   }
 
+  // A chorus that has been heard stays earned, whatever is foreseen.
+  claim every standing in result {
+    every year: Int {
+      if standing.honor.cycle is some(cycle) and is_heard(game.history, year, cycle) {
+        standing.is_earned
+      }
+    }
+  }
+
   // Nothing is earned before its year.
   claim every standing in result {
     standing.is_earned == (standing.year is some(year) and year <= game.year())

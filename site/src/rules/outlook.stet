@@ -94,6 +94,23 @@ fn collision_in(summer: Summer, year: Int, site: Site) -> Collision? {
 }
 
 pub fn collisions(years: [Year]) -> List<Collision> {
+  // No collision is left out, and none is made up.
+  claim every year in years {
+    every site, summer in year.summers {
+      summer.emerged.size <= 1
+        or any collision in result { collision.year == year.number and collision.site == site }
+    }
+  }
+
+  claim every collision in result {
+    any year in years {
+      year.number == collision.year
+        and collision.site < year.summers.size
+        and year.summers[collision.site].emerged.size > 1
+        and describes(collision, year.summers[collision.site])
+    }
+  }
+
   var found = List<Collision>()
   for year in years {
     for site, summer in year.summers {
