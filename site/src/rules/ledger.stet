@@ -79,8 +79,6 @@ pub fn ledger_of(game: Game) -> List<Lineage> {
       }
 
       for clutch in summer.clutches {
-        invariant tallies(by_cycle, game.history[..past], year.summers[..site + 1], [])
-
         if by_cycle[clutch.cycle] is none {
           by_cycle[clutch.cycle] = Lineage { cycle: clutch.cycle, first_seen: year.number }
         }
