@@ -12,6 +12,21 @@ one has been tried only in Chromium.
     stet prove          # proves the claims
     stet release        # writes the site to site/dist
 
+## Open questions
+
+The brief doesn't settle these.
+
+- **Should turning back ask first, or Undo outlast a reload?** Turning back drops the later moves
+  from the save at once. Undo brings them back only until the page is left, or another tab plays.
+- **Should the years stop when their window loses the focus?** They run on. A browser has no lock on
+  its storage, so if they run at Swift in one window, a move made in a second is often written over.
+- **Should Play wait a moment after the years stop for news?** It doesn't, so a click that was meant
+  for Pause, or the second of a double click, can pass a last chance. The calendar can turn back.
+- **Should a save say which rules it was played by?** It doesn't, so after a change to the rules an
+  old save replays as another forest, or is set aside.
+- **Should a save outlast a browser that's killed?** The last minute of play may be lost. Stet has a
+  safer place for it, but the saves that exist would have to be moved there.
+
 ## How to play
 
 - **Press Play.** The years stop by themselves when there's a new hybrid, a cycle's last chance, or
@@ -24,7 +39,11 @@ one has been tried only in Chromium.
   Choose a year to run to it, or to turn back and try again.
 
 There are ten honors to earn, and the strip above the valley suggests the next. The game is saved in
-the browser as you play. Press `?` for the help and the keys.
+the browser as you play, and every tab shows the same one. A tab that finds it has fallen behind
+drops its own last change and catches up. Starting a new forest always asks first.
+
+Press `?` for the help and the keys. Holding N or S hurries the years along as far as the next news,
+and it takes a new press to go past that.
 
 ## The rules
 
@@ -103,6 +122,8 @@ tested. The claims are in site/src/rules/, and the longer proofs in its proofs/.
   refused. This takes the browser's JSON parser on trust.
 - The forecast has the next 140 years, or all that are left, and they're just the years that come if
   the keeper does nothing more.
+- "New forest" and "Start a new forest" act only after a yes to a question. This claim is in
+  site/src/app.stet, and doesn't cover turning the calendar back to year 1, which doesn't ask.
 
 **What the keeper is told**
 
@@ -111,32 +132,35 @@ forecast, honors and lists of cycles, and puts its answer in the right words, is
 
 - Until the game ends, the news names every cycle that has its last chance, either as that or as a
   new hybrid, and never as both. It gives no other cycle a last chance.
-- A cycle is called a new hybrid just when it has 1,500 new eggs, none of it came up this year, and
-  each grove has just as many of it as were laid there this year.
-- There's advice as long as some honor is neither earned nor on course. For a chorus of a cycle that
-  the forest has, it's to wait for the eggs if the cycle will lay again, and otherwise that it won't
-  lay. Neither is said of any other cycle. A coming collision's eggs are called the first just when
-  the forest has never had their cycle.
+- Until then too, a cycle is called a new hybrid just when it has 1,500 new eggs, none of it came up
+  this year, and each grove has just as many of it as were laid there this year.
+- There's advice as long as some honor is neither earned nor on course, and it's about such an
+  honor. For a chorus of a cycle that the forest has, it's to wait for the eggs if the cycle will
+  lay again, and otherwise that it won't lay. Neither is said of any other cycle. A coming
+  collision's eggs are called the first just when the forest has never had their cycle.
 - The way to breed a cycle is the first listed collision that lays it, if there is one. Otherwise
   it's parents that are alive and do make it, and it's out of reach only if no two do.
-- A collision names just the cycles that came up in it, and just the others that were laid. Listing
-  the coming collisions is only tested.
+- The list of collisions leaves none out and makes none up. Each names just the cycles that came up
+  in it, and just the others that were laid. That each is listed once, in order, is only tested.
+- The table of cycles has every cycle that has come up, with all of its swarms and all that are
+  alive now. Its years, and that it lists a cycle that has only been laid, are only tested.
 - An honor for one cycle's chorus is dated with a year in which 10,000 of it survive in one grove,
   and has no date only if the history and the forecast have no such year. That it's the first such
-  year is only tested. An honor counts as earned just when its year has come.
+  year is only tested. An honor counts as earned just when its year has come, and such a chorus
+  that's in the history always does.
 - A wood offers to take the twig in hand just when it can be carried there.
 
 ## What's only tested
 
 - The forest that a game begins with.
-- The list of collisions, each brood's fate, what a wood says would come of a twig, the news of
+- The order of collisions, each brood's fate, what a wood says would come of a twig, the news of
   fallen woods, and that the forest had none of a new hybrid the year before. These are compared
   with letting the years pass and watching, in a game of a thousand years and, but for the twigs'
   trials, in drawn games. The table of cycles is compared with a plain count.
-- The other five honors, which honor the strip suggests, that it finds every pair of parents, and
-  the year that a silent forest offers to turn back to.
+- The other five honors, which open honor the strip suggests, that it finds every pair of parents,
+  that the welcome's meeting will come, and the year that a silent forest offers to turn back to.
 - Which journal the page saves, and which it brings back for Undo, Redo, turning back or another
-  tab.
+  tab. That a tab which has fallen behind leaves the newer save alone.
 - After every event in a page test: that the game which is shown is the one that was given to be
   saved, that a twig in hand is still in its grove while the years wait, and that the years aren't
   running through news. These three aren't checked in the released page.
