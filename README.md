@@ -43,7 +43,7 @@ the browser as you play, and every tab shows the same one. A tab that finds it h
 drops its own last change and catches up. Starting a new forest always asks first.
 
 Press `?` for the help and the keys. Holding N or S hurries the years along as far as the next news,
-and it takes a new press to go past that.
+and it takes a new press to go past that, unless "Pause for news" is off.
 
 ## The rules
 
@@ -122,8 +122,9 @@ tested. The claims are in site/src/rules/, and the longer proofs in its proofs/.
   refused. This takes the browser's JSON parser on trust.
 - The forecast has the next 140 years, or all that are left, and they're just the years that come if
   the keeper does nothing more.
-- "New forest" and "Start a new forest" act only after a yes to a question. This claim is in
-  site/src/app.stet, and doesn't cover turning the calendar back to year 1, which doesn't ask.
+- The page starts over only after a yes to a question. This claim is in site/src/app.stet. It
+  doesn't cover turning the calendar back, even to year 1, so that the buttons for a new forest
+  start over, and don't just turn back, is only tested.
 
 **What the keeper is told**
 
