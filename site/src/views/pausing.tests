@@ -1,6 +1,8 @@
 // When the years stop by themselves, and stay stopped.
-import test_tabs { becomes_true, css, wait }
-import ./helpers { open_game, pass_years, year_of }
+import test_tabs { BrowserTab, becomes_true, css, wait }
+import ../rules/game { Journal }
+import ../rules/long_game { long_game_until }
+import ./helpers { open_game, open_saved, pass_years, year_of }
 
 with test_tabs
 
@@ -26,4 +28,68 @@ test "a double click on Next year passes two years, unless the first has news" {
   pass_years(tab, 2)
   tab.double_click("Next year")
   expect year_of(tab) == 7
+}
+
+// Every way to ask for another year.
+type Press = button(Text) | shortcut(Text) | enter_on_play | run_to_chosen_year
+
+fn every_press() -> List<Press> {
+  [
+    :button(css(".play")),
+    :button("Next year"),
+    :button("Next swarm"),
+    :button(css(".collisions li:first-child button")),
+    :button(css(".waiting li:first-child button")),
+    :shortcut("p"),
+    :shortcut("n"),
+    :shortcut("s"),
+    :enter_on_play,
+    :run_to_chosen_year,
+  ]
+}
+
+fn make(tab: BrowserTab, press: Press) {
+  match press {
+    :button(target) => tab.click(target)
+    :shortcut(key) => tab.press(key)
+    :enter_on_play => tab.press_in(css(".play"), "enter")
+    :run_to_chosen_year => {
+      tab.press_in(css(".spiral"), "right")
+      tab.click("Run to it")
+    }
+  }
+}
+
+test "however the years come to any kind of news, no press passes it for half a second" {
+  set_time_limit(2m)
+
+  // In the long game, these years have a new hybrid, a last chance and a fallen wood.
+  (news_year, arrival) = each((11, "n"), (13, "p"), (90, "s"))
+  tab = open_saved(Journal { ..long_game_until(news_year), year: news_year - 1 })
+  tab.press(arrival)
+  wait(490ms)
+  for press in every_press() {
+    make(tab, press)
+    expect year_of(tab) == news_year and tab.is_visible("Play")
+  }
+
+  // Those presses haven't made the wait longer, and none is carried out after it.
+  wait(10ms)
+  tab.click("Next year")
+  wait(1s)
+  expect year_of(tab) == news_year + 1
+}
+
+test "nor does a press in another window" {
+  first = open_saved(Journal { year: 6 })
+  second = open_game()
+  first.click("Next year")
+
+  // The second may have heard of year 7 by now, or may catch up at its first press.
+  wait(each(0ms, 200ms))
+  second.double_click("Next year")
+  wait(1s)
+  expect year_of(first) == 7 and year_of(second) == 7
+  second.click("Next year")
+  expect year_of(second) == 8
 }
