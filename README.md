@@ -20,8 +20,6 @@ The brief doesn't settle these.
   from the save at once. Undo brings them back only until the page is left, or another tab plays.
 - **Should the years stop when their window loses the focus?** They run on. A browser has no lock on
   its storage, so if they run at Swift in one window, a move made in a second is often written over.
-- **Should Play wait a moment after the years stop for news?** It doesn't, so a click that was meant
-  for Pause, or the second of a double click, can pass a last chance. The calendar can turn back.
 - **Should a save say which rules it was played by?** It doesn't, so after a change to the rules an
   old save replays as another forest, or is set aside.
 - **Should a save outlast a browser that's killed?** The last minute of play may be lost. Stet has a
@@ -44,6 +42,10 @@ drops its own last change and catches up. Starting a new forest always asks firs
 
 Press `?` for the help and the keys. Holding N or S hurries the years along as far as the next news,
 and it takes a new press to go past that, unless "Pause for news" is off.
+
+For half a second after the years pass into one that has news, in this window or another, any press
+that would let another year pass is dropped. A move, Undo, Redo or turning back works at once, and
+ends the wait. There's no wait after a reload, or while "Pause for news" is off.
 
 ## The rules
 

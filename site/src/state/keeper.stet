@@ -10,6 +10,9 @@ import ./clock
 import ./hand
 import ./saving
 
+// How long news is safe from a press that was made before it could be seen.
+const time_to_notice = 500ms
+
 pub var game = game_of(saving.journal)
 
 // This goes up at every change, which is cheaper for a picture to watch than the game itself.
@@ -17,6 +20,9 @@ pub var revision = 0
 
 // The journal as it was before each thing that the keeper did. Letting time pass isn't a step.
 var steps = History<Journal>.new()
+
+// When the years passed into this one. It's none after a reload, or any other change to the game.
+var arrived_at: MonotonicTime? = none
 
 pub live forecast = outlook.forecast(@game.forest)
 pub live ledger = ledger_of(@game)
@@ -37,10 +43,18 @@ pub fn known_year(number: Int) -> Year? {
   @forecast.get(number - @game.year() - 1)
 }
 
+pub fn is_news_too_fresh() -> Bool {
+  arrival = @arrived_at else return false
+  clock.waits_for_news and Clock.monotonic() - arrival < time_to_notice
+}
+
+// Every button and key passes the years through this, so none can pass news that's too fresh.
 pub fn pass_year() {
+  if is_news_too_fresh() { return }
   hand.put_back()
   before = copy @earned
   @game.pass_year()
+  @arrived_at = Clock.monotonic()
   note_progress(before)
 }
 
@@ -50,6 +64,7 @@ pub fn perform(deed: Deed) -> ignorable Bool {
   before = copy @earned
   @game.perform(deed) catch _ { return false }
   @steps.record(journal)
+  @arrived_at = none
   note_progress(before)
   true
 }
@@ -81,8 +96,16 @@ pub fn redo() {
 
 // Undo would now erase what was done in the other tab, so its steps are forgotten.
 pub fn follow_other_tab() {
+  is_arrival = is_new_year(@game.journal(), saving.journal)
   @steps.clear()
   show(saving.journal)
+  if is_arrival { @arrived_at = Clock.monotonic() }
+}
+
+// Whether the other tab last let a year pass, and didn't make a move, undo one or turn back.
+fn is_new_year(shown: Journal, latest: Journal) -> Bool {
+  latest.year >= shown.year
+    and (shown.entries + latest.entries).all(entry => entry.year < latest.year)
 }
 
 fn go_to(journal: Journal) {
@@ -94,6 +117,7 @@ fn show(journal: Journal) {
   clock.pause()
   hand.put_back()
   @game = game_of(journal)
+  @arrived_at = none
   @revision += 1
 }
 

@@ -69,6 +69,8 @@ view MarkedYear(number: Int) {
   live now = keeper.game.year()
 
   fn run_there() {
+    // A press that's dropped leaves the year chosen, to be pressed again.
+    if keeper.is_news_too_fresh() { return }
     clock.hurry_to(number)
     almanac.unpin()
   }

@@ -3,15 +3,18 @@ import test_tabs { BrowserTab, css, wait }
 import ../rules/brood { cycles_of }
 import ../rules/game { Entry, Game, Journal, replay }
 import ../rules/grove { Share }
-import ./helpers { carry, open_game, open_saved, pass_years, twigs_in, year_of }
+import ./helpers {
+  carry, open_game, open_saved, pass_years, toggle_pause_for_news, twigs_in, year_of,
+}
 
 with test_tabs
 
 // Half of the 3s go from Alder Hollow to Elm Ridge, where they will meet the 4s in year 13.
 const threes_to_elm_ridge = Entry { year: 4, deed: :carry(0, 4, 3, :half) }
 
-// Presses Play, and gives the year in which the years stop by themselves.
+// Reads any news, presses Play, and gives the year in which the years stop by themselves.
 fn play(tab: BrowserTab) -> Int {
+  wait(500ms)
   tab.click("Swift")
   tab.click("Play")
   while tab.is_visible("Pause") { wait(200ms) }
@@ -76,12 +79,6 @@ test "a run to a later year stops at a last chance on the way" {
   tab.click("Run to year 14, for the 7s")
   wait(2s)
   expect year_of(tab) == 13 and headlines(tab) == ["Last chance for the 7s."]
-}
-
-fn toggle_pause_for_news(tab: BrowserTab) {
-  tab.click("More")
-  tab.click("Pause for news")
-  tab.press("escape")
 }
 
 test "turning on Pause for news stops the years in a last chance that they were running through" {

@@ -32,9 +32,12 @@ test "each shortcut does what the help says" {
   expect tab.is_visible("How to keep a forest")
 }
 
+// The last repeat comes after the half second in which news drops any press.
 fn hold(tab: BrowserTab, key: Str) {
   tab.key_down(key)
-  for _ in 0..8 { tab.key_repeat(key) }
+  for _ in 0..7 { tab.key_repeat(key) }
+  wait(600ms)
+  tab.key_repeat(key)
   tab.key_up(key)
 }
 

@@ -1,6 +1,6 @@
 // What the page tests share.
 import json
-import test_tabs { BrowserTab, TestColor, css, open_blank_tab, open_tab }
+import test_tabs { BrowserTab, TestColor, css, open_blank_tab, open_tab, wait }
 import ../rules/game { Journal }
 
 // Frames are slow to draw without a GPU, so the tests ask for few of them.
@@ -18,8 +18,18 @@ pub fn open_saved(journal: Journal) -> BrowserTab {
   tab
 }
 
+// It gives any news its half second, as a keeper who reads it would.
 pub fn pass_years(tab: BrowserTab, years: Int) {
-  for _ in 0..years { tab.click("Next year") }
+  for _ in 0..years {
+    if tab.count(css(".guide.urgent")) > 0 { wait(500ms) }
+    tab.click("Next year")
+  }
+}
+
+pub fn toggle_pause_for_news(tab: BrowserTab) {
+  tab.click("More")
+  tab.click("Pause for news")
+  tab.press("escape")
 }
 
 // The color at a point of a canvas, in the units of a picture that is `width` across.

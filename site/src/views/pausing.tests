@@ -1,8 +1,9 @@
 // When the years stop by themselves, and stay stopped.
+import json
 import test_tabs { BrowserTab, becomes_true, css, wait }
-import ../rules/game { Journal }
+import ../rules/game { Entry, Journal }
 import ../rules/long_game { long_game_until }
-import ./helpers { open_game, open_saved, pass_years, year_of }
+import ./helpers { carry, open_game, open_saved, pass_years, toggle_pause_for_news, year_of }
 
 with test_tabs
 
@@ -92,4 +93,72 @@ test "nor does a press in another window" {
   expect year_of(first) == 7 and year_of(second) == 7
   second.click("Next year")
   expect year_of(second) == 8
+}
+
+test "there's no wait while Pause for news is off, but there is as soon as it's on" {
+  tab = open_saved(Journal { year: 6 })
+  toggle_pause_for_news(tab)
+  tab.double_click("Next year")
+  expect year_of(tab) == 8
+  pass_years(tab, 11)
+  toggle_pause_for_news(tab)
+  tab.click("Next year")
+  expect year_of(tab) == 19
+}
+
+test "the 7s can be carried as soon as they're laid, and the years go on at once" {
+  tab = open_saved(Journal { year: 6 })
+  tab.click("Next year")
+  carry(tab, 7, "Alder Hollow", "Chestnut Dell")
+  tab.click("Next year")
+  tab.click("Look at Chestnut Dell")
+  expect year_of(tab) == 8 and tab.is_visible("Run to year 14, for the 7s")
+}
+
+// Each of these leaves the game in year 7, with its news.
+type Change = plant | undo_and_redo | turn_back | reload | move_in_another_tab
+
+test "a change to the game, or a reload, ends the wait" {
+  set_time_limit(2m)
+  change = Change.all[each(0..Change.all.size)]
+  tab = open_saved(Journal { year: 6 })
+  tab.click("Plant a wood in Far Oaks")
+  tab.click("Next year")
+  match change {
+    :plant => tab.click("Plant a wood in Dogwood Bend")
+    :undo_and_redo => {
+      tab.click("Undo")
+      tab.click("Redo")
+    }
+    :turn_back => {
+      toggle_pause_for_news(tab)
+      tab.click("Next year")
+      toggle_pause_for_news(tab)
+      tab.press_in(css(".spiral"), "left")
+      tab.click("Turn back to it")
+    }
+    :reload => tab.reload()
+    :move_in_another_tab => {
+      entries = [Entry { year: 6, deed: :plant(5) }, Entry { year: 7, deed: :plant(3) }]
+      tab.store(:local, "forest", json.encode(Journal { year: 7, entries }))
+    }
+  }
+
+  expect year_of(tab) == 7 and tab.has_text(css(".guide"), "Hybrid 7s are in the twigs.")
+  tab.click("Next year")
+  expect year_of(tab) == 8
+}
+
+test "nothing else ends the wait, and a press that's dropped leaves all as it was" {
+  tab = open_saved(Journal { year: 6 })
+  tab.click("Next year")
+
+  // There's nothing to undo, and a clearing refuses the twig.
+  tab.press("ctrl+z")
+  tab.drag("Twig of 7s in Alder Hollow", css("#plot-3"))
+  tab.click("Twig of 7s in Alder Hollow")
+  tab.press_in(css(".spiral"), "right")
+  tab.click("Run to it")
+  tab.click("Next year")
+  expect year_of(tab) == 7 and tab.is_visible("Put it back") and tab.is_visible("Run to it")
 }
