@@ -1,6 +1,7 @@
 import widgets/dialog
 import widgets/toasts
 import widgets/tooltips
+import ./rules/game { Journal }
 import ./state/commands
 import ./state/keeper
 import ./views/calendar { Calendar }
@@ -14,6 +15,23 @@ import ./views/valley { Valley }
 
 // No button or key starts a new forest until the keeper has said yes.
 claim before keeper.start_over() { dialog.confirm returned true }
+
+// Turning back drops no move unless the keeper has said yes to that year and that many moves, or
+// to a new forest. They're counted as the journal is cut, whatever has happened since the question.
+claim before Journal.turned_back_to(journal, year) {
+  moves_lost(journal, year) == 0
+    or any dialog.confirm(title, detail) returned true { warns_of(journal, year, title, detail) }
+}
+
+spec fn moves_lost(journal: Journal, year: Int) -> Int {
+  journal.entries.count(entry => entry.year >= year)
+}
+
+spec fn warns_of(journal: Journal, year: Int, title: Str, detail: Str) -> Bool {
+  moves = moves_lost(journal, year).with_noun("move")
+  (title == "Turn back to year {year}?" and detail.starts_with("This drops {moves}."))
+    or (title == "Start a new forest?" and year == 1)
+}
 
 view Page() {
   <main class="dark" on.keydown={commands.press(event)}>
