@@ -16,8 +16,6 @@ one has been tried only in Chromium.
 
 The brief doesn't settle these.
 
-- **Should turning back ask first, or Undo outlast a reload?** Turning back drops the later moves
-  from the save at once. Undo brings them back only until the page is left, or another tab plays.
 - **Should the years stop when their window loses the focus?** They run on. A browser has no lock on
   its storage, so if they run at Swift in one window, a move made in a second is often written over.
 - **Should a save say which rules it was played by?** It doesn't, so after a change to the rules an
@@ -38,7 +36,12 @@ The brief doesn't settle these.
 
 There are ten honors to earn, and the strip above the valley suggests the next. The game is saved in
 the browser as you play, and every tab shows the same one. A tab that finds it has fallen behind
-drops its own last change and catches up. Starting a new forest always asks first.
+drops its own last change and catches up.
+
+Turning back asks first if it would drop a move, which is one made in the chosen year or later. The
+years stop while it asks, and a no changes nothing else. If another tab changes those moves in the
+meantime, a yes brings the question back with the new number, and if it goes back past that year, a
+yes does nothing. Starting a new forest always asks, once. Undo and Redo never do.
 
 Press `?` for the help and the keys. Holding N or S hurries the years along as far as the next news,
 and it takes a new press to go past that, unless "Pause for news" is off.

@@ -167,6 +167,11 @@ pub fn Journal.turned_back_to(self, year: Int) -> Journal {
   Journal { year, entries: @entries.filter(entry => entry.year < year) }
 }
 
+// The moves that turning back to that year would drop.
+pub fn Journal.moves_since(self, year: Int) -> List<Entry> {
+  @entries.filter(entry => entry.year >= year)
+}
+
 // Plays a journal from the beginning. It's none if the journal tells of something that couldn't
 // have happened.
 pub fn replay(journal: Journal) -> Game? {

@@ -62,3 +62,29 @@ pub action ask_to_start_over() {
   )
   if is_sure { keeper.start_over() }
 }
+
+// Asks first if that would drop any moves. Returns whether the calendar was turned back.
+pub fn ask_to_turn_back(year: Int) -> ignorable Bool {
+  // Another tab may play while the question is open. If that changes the moves, it's asked again.
+  while year <= keeper.game.year() {
+    moves = keeper.game.journal().moves_since(year)
+    if not moves.is_empty() and not await agrees_to_drop(moves.size, year) { return false }
+    if year <= keeper.game.year() and keeper.game.journal().moves_since(year) == moves {
+      keeper.turn_back_to(year)
+      return true
+    }
+  }
+
+  false
+}
+
+fn agrees_to_drop(count: Int, year: Int) -> Bool {
+  clock.pause()
+  them = if count == 1 { "it" } else { "them" }
+  await dialog.confirm(
+    "Turn back to year {year}?",
+    detail: "This drops {count.with_noun("move")}. Undo can bring {them} back, until you leave the page.",
+    accept: "Turn back",
+    is_destructive: true,
+  )
+}

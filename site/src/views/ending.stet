@@ -56,7 +56,9 @@ view Totals() {
 
 pub view SecondChance() {
   if keeper.game.forest.is_silent() and news.last_chance(keeper.game) is some(year) {
-    <button class="primary" on.click={keeper.turn_back_to(year)}>"Turn back to year {year}"</button>
+    <button class="primary" on.click={await commands.ask_to_turn_back(year)}>
+      "Turn back to year {year}"
+    </button>
   }
   <button on.click={commands.ask_to_start_over()}>"New forest"</button>
 }

@@ -5,6 +5,7 @@ import ../rules/game { Year }
 import ../rules/outlook { Collision }
 import ../state/almanac
 import ../state/clock
+import ../state/commands
 import ../state/keeper
 import ../words
 import ./badge { Badges }
@@ -76,8 +77,7 @@ view MarkedYear(number: Int) {
   }
 
   fn turn_back() {
-    keeper.turn_back_to(number)
-    almanac.unpin()
+    if await commands.ask_to_turn_back(number) { almanac.unpin() }
   }
 
   <header>
@@ -87,7 +87,7 @@ view MarkedYear(number: Int) {
         if number > @now and not keeper.game.is_over() {
           <button class="small" on.click={run_there()}>"Run to it"</button>
         } else if number < @now {
-          <button class="small" on.click={turn_back()}>"Turn back to it"</button>
+          <button class="small" on.click={await turn_back()}>"Turn back to it"</button>
         }
         <button class="small ghost icon" aria-label="Close this year" on.click={almanac.unpin()}>
           <Icon name={icons.x}/>

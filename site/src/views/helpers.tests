@@ -1,7 +1,7 @@
 // What the page tests share.
 import json
 import test_tabs { BrowserTab, TestColor, css, open_blank_tab, open_tab, wait }
-import ../rules/game { Journal }
+import ../rules/game { Entry, Journal }
 
 // Frames are slow to draw without a GPU, so the tests ask for few of them.
 pub fn open_game() -> BrowserTab {
@@ -50,4 +50,9 @@ pub fn carry(tab: BrowserTab, cycle: Int, from: Str, to: Str) {
 
 pub fn year_of(tab: BrowserTab) -> Int {
   tab.texts(css(".year b"))[0].to_int() else panic("the year isn't a number")
+}
+
+pub fn expect_game(tab: BrowserTab, year: Int, entries: List<Entry>) {
+  saved = tab.stored(:local, "forest") else panic("nothing is saved")
+  expect year_of(tab) == year and json.decode<Journal>(saved) == Journal { year, entries }
 }

@@ -2,7 +2,7 @@ import json
 import test_tabs { BrowserTab, css, wait }
 import ../rules/game { Entry, Journal }
 import ../rules/long_game { long_game_until }
-import ./helpers { carry, open_game, pass_years, twigs_in, year_of }
+import ./helpers { carry, expect_game, open_game, pass_years, twigs_in, year_of }
 
 with test_tabs
 
@@ -37,11 +37,6 @@ test "Undo goes back to just before the last move, and Redo returns" {
   expect tab.texts(css(".acorns")) == ["1 acorn"]
   tab.click("Redo")
   expect year_of(tab) == 3
-}
-
-fn expect_game(tab: BrowserTab, year: Int, entries: List<Entry>) {
-  saved = tab.stored(:local, "forest") else panic("nothing is saved")
-  expect year_of(tab) == year and json.decode<Journal>(saved) == Journal { year, entries }
 }
 
 test "Undo and Redo go through several moves in order, and each stop is saved" {
@@ -92,6 +87,7 @@ test "the calendar turns back to a past year, and that is saved" {
   tab.click("Plant a wood in Far Oaks")
   tab.press_in(css(".spiral"), "left")
   tab.click("Turn back to it")
+  tab.click("Turn back")
   tab.reload()
   expect year_of(tab) == 2 and tab.texts(css(".acorns")) == ["2 acorns"]
 }

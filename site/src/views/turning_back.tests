@@ -1,7 +1,8 @@
 // Turning the calendar back, and what the keeper is asked first.
-import test_tabs { BrowserTab, css }
+import test_tabs { BrowserTab, css, wait }
+import ../rules/game { Entry, Journal }
 import ../rules/long_game { long_game_until }
-import ./helpers { open_saved, year_of }
+import ./helpers { carry, expect_game, open_game, open_saved, pass_years, twigs_in, year_of }
 
 with test_tabs
 
@@ -17,4 +18,100 @@ test "turning back loses no move without a yes" {
   turn_back_to(tab, 480)
   tab.reload()
   expect year_of(tab) == 500
+}
+
+fn expect_question(tab: BrowserTab, year: Int, moves: Str) {
+  expect tab.is_visible("Turn back to year {year}?")
+  expect tab.has_text(css("dialog"), "This drops {moves}.")
+}
+
+const far_oaks = Entry { year: 1, deed: :plant(5) }
+const sevens = Entry { year: 7, deed: :carry(0, 2, 7, :all) }
+
+test "turning back asks just when it would drop moves, and counts those of the chosen year" {
+  set_time_limit(2m)
+  tab = open_game()
+  tab.click("Plant a wood in Far Oaks")
+  pass_years(tab, 6)
+  carry(tab, 7, "Alder Hollow", "Chestnut Dell")
+  pass_years(tab, 3)
+  turn_back_to(tab, 8)
+  expect year_of(tab) == 8 and tab.count(css("dialog")) == 0
+
+  turn_back_to(tab, 1)
+  expect tab.is_visible("Turn back to year 1?")
+  expect tab.is_visible("This drops 2 moves. Undo can bring them back, until you leave the page.")
+  tab.click("Cancel")
+  tab.reload()
+  expect_game(tab, 8, [far_oaks, sevens])
+
+  turn_back_to(tab, 7)
+  expect tab.is_visible("Turn back to year 7?")
+  expect tab.is_visible("This drops 1 move. Undo can bring it back, until you leave the page.")
+  tab.click("Turn back")
+  expect_game(tab, 7, [far_oaks])
+  expect twigs_in(tab, 0).any(twig => twig.starts_with("7 ")) and twigs_in(tab, 2).is_empty()
+  expect tab.is_visible("Coming collisions")
+}
+
+test "the years stop for the question, and a no changes nothing else" {
+  tab = open_saved(Journal { year: 1, entries: [far_oaks] })
+  tab.click("Play")
+  turn_back_to(tab, 1)
+  wait(2s)
+  expect_question(tab, 1, "1 move")
+  tab.press("escape")
+  wait(2s)
+  expect_game(tab, 2, [far_oaks])
+  expect tab.is_visible("Play") and tab.is_disabled("Undo") and tab.is_focused("Turn back to it")
+}
+
+test "a silent forest's offer asks too, and a yes leaves no dialog open" {
+  planting = Entry { year: 122, deed: :plant(3) }
+  tab = open_saved(Journal { year: 126, entries: [planting] })
+  place = each("dialog", ".guide")
+  if place == ".guide" { tab.click("See the calendar") }
+  offer = css("{place} button", text: "Turn back to year 121")
+  tab.click(offer)
+  tab.click("Cancel")
+  expect_game(tab, 126, [planting])
+  tab.click(offer)
+  expect_question(tab, 121, "1 move")
+  tab.click("Turn back")
+  expect_game(tab, 121, [])
+  expect tab.count(css("dialog")) == 0
+}
+
+test "a yes doesn't cover a move that another window has made since the question" {
+  first = open_saved(Journal { year: 3, entries: [far_oaks] })
+  second = open_game()
+  turn_back_to(first, 1)
+  second.click("Plant a wood in Dogwood Bend")
+  wait(200ms)
+  first.click("Turn back")
+  expect_question(first, 1, "2 moves")
+  expect_game(second, 3, [far_oaks, Entry { year: 3, deed: :plant(3) }])
+  first.click("Turn back")
+  expect_game(first, 1, [])
+}
+
+test "a yes does nothing once another window has gone back further" {
+  first = open_saved(Journal { year: 8, entries: [sevens] })
+  second = open_game()
+  turn_back_to(first, 7)
+  turn_back_to(second, 5)
+  second.click("Turn back")
+  wait(200ms)
+  first.click("Turn back")
+  expect_game(first, 5, [])
+  expect first.count(css("dialog")) == 0
+}
+
+test "a new forest asks just once, though it drops moves" {
+  tab = open_saved(Journal { year: 8, entries: [far_oaks, sevens] })
+  tab.click("More")
+  tab.click("Start a new forest")
+  tab.click("Start over")
+  expect_game(tab, 1, [])
+  expect tab.count(css("dialog")) == 0
 }
