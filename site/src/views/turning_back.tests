@@ -115,3 +115,17 @@ test "a new forest asks just once, though it drops moves" {
   expect_game(tab, 1, [])
   expect tab.count(css("dialog")) == 0
 }
+
+test "Undo after turning back brings back the moves of the year that was left" {
+  tab = open_game()
+  pass_years(tab, 2)
+  tab.click("Plant a wood in Far Oaks")
+  turn_back_to(tab, 2)
+  tab.click("Turn back")
+  expect tab.texts(css(".acorns")) == ["2 acorns"]
+  tab.click("Undo")
+  expect year_of(tab) == 3 and tab.texts(css(".acorns")) == ["1 acorn"]
+  tab.reload()
+  expect_game(tab, 3, [Entry { year: 3, deed: :plant(5) }])
+  expect tab.texts(css(".acorns")) == ["1 acorn"]
+}
