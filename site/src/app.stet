@@ -1,3 +1,4 @@
+import extra/undo { History }
 import widgets/dialog
 import widgets/toasts
 import widgets/tooltips
@@ -31,6 +32,11 @@ spec fn warns_of(journal: Journal, year: Int, title: Str, detail: Str) -> Bool {
   moves = moves_lost(journal, year).with_noun("move")
   (title == "Turn back to year {year}?" and detail.starts_with("This drops {moves}."))
     or (title == "Start a new forest?" and year == 1)
+}
+
+// No journal is turned back until that very journal has been kept for Undo.
+claim before Journal.turned_back_to(journal, _) {
+  History<Journal>.record(before: journal) returned _
 }
 
 view Page() {

@@ -129,3 +129,25 @@ test "Undo after turning back brings back the moves of the year that was left" {
   expect_game(tab, 3, [Entry { year: 3, deed: :plant(5) }])
   expect tab.texts(css(".acorns")) == ["1 acorn"]
 }
+
+test "however the years are turned back, Undo and Redo go between the very same games unasked" {
+  set_time_limit(2m)
+
+  // There are moves before the silent forest's offer, in its year, and in the year that's left.
+  entries = [far_oaks, Entry { year: 121, deed: :plant(4) }, Entry { year: 126, deed: :plant(3) }]
+  tab = open_saved(Journal { year: 126, entries })
+  tab.click("See the calendar")
+  year = each(125, 121, 1)
+  match year {
+    125 => turn_back_to(tab, 125)
+    121 => tab.click("Turn back to year 121")
+    else => tab.click("New forest")
+  }
+
+  tab.click(if year == 1 { "Start over" } else { "Turn back" })
+  tab.click("Undo")
+  expect_game(tab, 126, entries)
+  tab.click("See the calendar")
+  tab.click("Redo")
+  expect_game(tab, year, entries.filter(entry => entry.year < year))
+}
