@@ -162,3 +162,26 @@ test "nothing else ends the wait, and a press that's dropped leaves all as it wa
   tab.click("Next year")
   expect year_of(tab) == 7 and tab.is_visible("Put it back") and tab.is_visible("Run to it")
 }
+
+// A test's window loses the focus only by being hidden. It's shown again so that it gets frames, as
+// one beside another does, and that gives it the focus back.
+fn lose_focus(tab: BrowserTab) {
+  tab.hide()
+  tab.show()
+}
+
+test "the years stop when their window loses the focus, and wait for a press" {
+  tab = open_game()
+  tab.click("Play")
+  expect becomes_true(2s, () => year_of(tab) == 3)
+  lose_focus(tab)
+  wait(5s)
+  expect year_of(tab) == 3 and tab.is_visible("Play")
+
+  // Moving the focus inside the page doesn't stop them.
+  tab.click("Play")
+  tab.focus(css(".spiral"))
+  expect year_of(tab) == 4 and tab.is_visible("Pause")
+  lose_focus(tab)
+  expect tab.is_visible("Play")
+}
