@@ -3,7 +3,9 @@ import json
 import test_tabs { BrowserTab, becomes_true, css, wait }
 import ../rules/game { Entry, Journal }
 import ../rules/long_game { long_game_until }
-import ./helpers { carry, open_game, open_saved, pass_years, toggle_pause_for_news, year_of }
+import ./helpers {
+  carry, expect_game, open_game, open_saved, pass_years, toggle_pause_for_news, year_of,
+}
 
 with test_tabs
 
@@ -55,7 +57,7 @@ fn make(tab: BrowserTab, press: Press) {
     :shortcut(key) => tab.press(key)
     :enter_on_play => tab.press_in(css(".play"), "enter")
     :run_to_chosen_year => {
-      tab.press_in(css(".spiral"), "right")
+      for _ in 0..2 { tab.press_in(css(".spiral"), "right") }
       tab.click("Run to it")
     }
   }
@@ -184,4 +186,21 @@ test "the years stop when their window loses the focus, and wait for a press" {
   expect year_of(tab) == 4 and tab.is_visible("Pause")
   lose_focus(tab)
   expect tab.is_visible("Play")
+}
+
+test "however its years were set running, a window that's left saves nothing more" {
+  set_time_limit(3m)
+
+  // The next swarm, collision and news are all years away.
+  start = long_game_until(73)
+  tab = open_saved(start)
+  tab.click("Swift")
+  for press in every_press() {
+    tab.store(:local, "forest", json.encode(start))
+    make(tab, press)
+    lose_focus(tab)
+    wait(600ms)
+    expect_game(tab, 74, start.entries)
+    expect tab.is_visible("Play")
+  }
 }
