@@ -16,8 +16,6 @@ one has been tried only in Chromium.
 
 The brief doesn't settle these.
 
-- **Should the years stop when their window loses the focus?** They run on. A browser has no lock on
-  its storage, so if they run at Swift in one window, a move made in a second is often written over.
 - **Should a save say which rules it was played by?** It doesn't, so after a change to the rules an
   old save replays as another forest, or is set aside.
 - **Should a save outlast a browser that's killed?** The last minute of play may be lost. Stet has a
@@ -36,7 +34,8 @@ The brief doesn't settle these.
 
 There are ten honors to earn, and the strip above the valley suggests the next. The game is saved in
 the browser as you play, and every tab shows the same one. A tab that finds it has fallen behind
-drops its own last change and catches up.
+drops its own last change and catches up. The years stop when their window loses the focus, and stay
+stopped until you press something.
 
 Turning back asks first if it would drop a move, which is one made in the chosen year or later. The
 years stop while it asks, and a no changes nothing else. If another tab changes those moves in the

@@ -81,3 +81,11 @@ task let_years_pass {
     }
   }
 }
+
+// Each year is saved, and could be written over a move that's being made in another window.
+task pause_when_left {
+  loop {
+    await Window.wait_for(["blur"])
+    pause()
+  }
+}
