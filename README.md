@@ -30,7 +30,8 @@ The brief doesn't settle these.
 - **Plant a wood** in a clearing, for an acorn.
 - **Read the spiral.** Solid beads are past swarms, hollow ones are those to come if you do nothing,
   and a white ring is a collision. Wind it to a cycle, and that cycle's years line up in spokes.
-  Choose a year to run to it, or to turn back and try again.
+  Choose a year to run to it, or to turn back and try again. From the keyboard, ← and → go a year at
+  a time, Page Up ten later and Page Down ten earlier, and Home and End to the ends of those shown.
 
 There are ten honors to earn, and the strip above the valley suggests the next. The game is saved in
 the browser as you play, and every tab shows the same one. A tab that finds it has fallen behind

@@ -44,6 +44,10 @@ pub view Calendar() {
       on.click={almanac.pin(year_under(event))}
       on.keydown.left.prevent={move_pin(-1)}
       on.keydown.right.prevent={move_pin(1)}
+      on.keydown.pagedown.prevent={move_pin(-10)}
+      on.keydown.pageup.prevent={move_pin(10)}
+      on.keydown.home.prevent={almanac.pin(@goal.first_year())}
+      on.keydown.end.prevent={almanac.pin(@goal.final_year())}
     ></canvas>
     <ul class="legend">
       <li><i class="past"></i>"came up"</li>

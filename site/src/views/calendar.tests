@@ -78,6 +78,33 @@ test "the arrow keys go from year to year, and stop at the first" {
   expect tab.count(css(".swarms li")) == 3
 }
 
+fn year_chosen_by(tab: BrowserTab, key: Str) -> Text? {
+  tab.press_in(css(".spiral"), key)
+  tab.attribute(css(".spiral"), "aria-valuenow")
+}
+
+test "Page Up and Page Down go ten years, and Home and End go to the ends of those shown" {
+  tab = open_game()
+  keys = ["pageup", "end", "pageup", "pagedown", "home", "pagedown"]
+  expect keys.filter_map(key => year_chosen_by(tab, key)) == ["11", "120", "120", "110", "1", "1"]
+  tab.click("All 1,000")
+  expect year_chosen_by(tab, "end") == "1000"
+  expect tab.texts(css(".foresight h2")) == ["Year 1000 in 999 years"]
+}
+
+test "later in the game, those keys keep to the years shown, and don't scroll the page" {
+  tab = open_saved(long_game_until(100))
+  tab.resize(390, 600)
+  tab.focus(css(".spiral"))
+  wait(600ms)
+  top = tab.bounding_box(css(".spiral")).y
+  for (key, year) in [("pagedown", "90"), ("home", "60"), ("pageup", "70"), ("end", "179")] {
+    expect year_chosen_by(tab, key) == year
+    wait(600ms)
+    expect tab.bounding_box(css(".spiral")).y == top
+  }
+}
+
 test "the list of collisions follows the keeper's moves, and runs to one" {
   tab = open_game()
   carry(tab, 5, "Beech Hill", "Elm Ridge")

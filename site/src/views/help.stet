@@ -36,7 +36,8 @@ pub view Help() {
       </Topic>
       <Topic title="The calendar knows">
         "It shows what will happen if you do nothing. Wind it to a cycle to line those years up. "
-        "Choose a year to run to it, or to turn back and try again."
+        "Choose a year to run to it, or to turn back and try again. "
+        "On the spiral, ← and → go a year at a time, Page Up and Page Down go ten, and Home and End go to its ends."
       </Topic>
     </div>
     <details>

@@ -30,6 +30,7 @@ test "each shortcut does what the help says" {
   expect year_of(tab) == 5 and tab.is_visible("Pause")
   tab.press("?")
   expect tab.is_visible("How to keep a forest")
+  expect tab.has_text(css(".help"), "Page Up and Page Down go ten, and Home and End go to its ends")
 }
 
 // The last repeat comes after the half second in which news drops any press.
