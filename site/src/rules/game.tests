@@ -62,6 +62,13 @@ test "a journal that couldn't have been played is refused" {
   expect replay(Journal { year: 999 }) is none
 }
 
+// Every later version has to read this as it stands. The long game holds the rules still.
+test "an old save is read as the same moves" {
+  text = `{"year":9,"entries":[{"year":1,"deed":{"plant":5}},{"year":7,"deed":{"carry":[0,2,7,"half"]}}]}`
+  entries = [Entry { year: 1, deed: :plant(5) }, Entry { year: 7, deed: :carry(0, 2, 7, :half) }]
+  expect read_journal(text) == Journal { year: 9, entries }
+}
+
 test "time stops when the last cicada is gone" {
   var game = Game()
   for _ in 0..200 { game.pass_year() }
