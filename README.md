@@ -12,15 +12,6 @@ one has been tried only in Chromium.
     stet prove          # proves the claims
     stet release        # writes the site to site/dist
 
-## Open questions
-
-The brief doesn't settle these.
-
-- **Should a save say which rules it was played by?** It doesn't, so after a change to the rules an
-  old save replays as another forest, or is set aside.
-- **Should a save outlast a browser that's killed?** The last minute of play may be lost. Stet has a
-  safer place for it, but the saves that exist would have to be moved there.
-
 ## How to play
 
 - **Press Play.** The years stop by themselves when there's a new hybrid, a cycle's last chance, or
@@ -74,16 +65,40 @@ The first three are the brief's. The numbers, and the rest, are this page's own 
    it under "Last chance". After each move, the warning follows the new forecast.
 9. A cycle will lay again if, when you do nothing more, one of the next years, as many as its cycle
    and none past 1,000, has any new eggs of it, whoever their parents are. This year's don't count.
+   So a brood that's due after year 1,000 counts as not laying again.
 10. When the strip suggests a chorus of a cycle that the forest is without, it says how to breed it:
     the coming collision, else the parents to cross, else that no two living cycles make it. If the
     forest has the cycle and it will lay again, the strip says to carry a twig when it does. If it
     won't, the strip says "If you do nothing, those in the forest won't lay again", and then how to
     breed it. Such a cycle is still suggested, and still counts as a parent, while any of it lives.
-    After each move, the advice follows the new forecast.
+    A living cycle may be named as its own parent. After each move, the advice follows the new
+    forecast.
 11. The strip says that a coming collision lays "Their next eggs" if the forest has ever had that
     cycle, and "Their first eggs" if not.
 
 Nothing is left to chance, so the forecast, which sees 140 years ahead, is exact.
+
+## What must always hold
+
+- With "Pause for news" on, no year follows one with news in less than half a second, unless you
+  change or reload the game.
+- Turning back never drops a move that you weren't asked about.
+- Undo brings back exactly the game that turning back left.
+- The forest's rules are fixed, so a save doesn't name them. Every later version must replay an old
+  save as the same forest.
+
+## Limits
+
+- Undo doesn't outlast a reload, or a change that's made in another tab.
+- A browser that's killed may lose the last minute of play.
+- A browser has no lock on its storage, and its windows take a moment to hear of each other's saves.
+  So a move can still be lost if it's made within a moment of another window's last year or move, as
+  when the click that takes the focus from a running window also plants a wood. With the first
+  window at Swift, in Chromium with no GPU, 3 to 10 of 30 moves were lost when made within 0.15
+  seconds of its being left, and none of 30 after 0.3 seconds.
+- If a question's yes opens right under the pointer, the second click of a double click answers it.
+  Undo brings the game back.
+- At 320 px, the strip may scroll.
 
 ## What's proved
 
@@ -127,9 +142,19 @@ tested. The claims are in site/src/rules/, and the longer proofs in its proofs/.
   refused. This takes the browser's JSON parser on trust.
 - The forecast has the next 140 years, or all that are left, and they're just the years that come if
   the keeper does nothing more.
-- The page starts over only after a yes to a question. This claim is in site/src/app.stet. It
-  doesn't cover turning the calendar back, even to year 1, so that the buttons for a new forest
-  start over, and don't just turn back, is only tested.
+
+**Turning back**
+
+These claims are in site/src/app.stet, and cover every button and key. The last two are about
+`Journal.turned_back_to`, which is the page's one way to turn back.
+
+- The page starts over only after a yes to a question. That the buttons for a new forest do start
+  over is only tested.
+- Turning back drops no move without a yes, either to a new forest or to a question that gave that
+  year and the number of moves that are then dropped. That it does turn back after a yes, and
+  doesn't ask when there's nothing to drop, is only tested.
+- The journal that's turned back has first been kept for Undo, just as it was. That it's the
+  journal of the game on show, and that Undo then brings it back, is only tested.
 
 **What the keeper is told**
 
@@ -167,6 +192,8 @@ forecast, honors and lists of cycles, and puts its answer in the right words, is
   that the welcome's meeting will come, and the year that a silent forest offers to turn back to.
 - Which journal the page saves, and which it brings back for Undo, Redo, turning back or another
   tab. That a tab which has fallen behind leaves the newer save alone.
+- The half second's wait at the news, and that the years stop when their window loses the focus. A
+  test takes the focus by hiding the window, and none takes it from a window that stays in view.
 - After every event in a page test: that the game which is shown is the one that was given to be
   saved, that a twig in hand is still in its grove while the years wait, and that the years aren't
   running through news. These three aren't checked in the released page.
@@ -181,8 +208,7 @@ No test listens to the sound.
 
 In site/src/, rules/ is the game, with no vars or views. state/ holds the vars, paint/ draws on the
 canvases, and views/ has the markup. A save is the journal of the keeper's moves, which is replayed,
-so a change to the rules changes what an old save means. One that can no longer be played is set
-aside.
+and that's why the rules mustn't change. One that can't be played is set aside.
 
 The page uses Stet's look, icons, dialog, toasts, tabs, menus, tooltips and shortcuts, and
 extra/data_table and extra/undo. It leaves out three parts that might have fitted:

@@ -21,7 +21,7 @@ pub var revision = 0
 // The journal as it was before each thing that the keeper did. Letting time pass isn't a step.
 var steps = History<Journal>.new()
 
-// When the years passed into this one. It's none after a reload, or any other change to the game.
+// When the years passed into this one. It's none after a reload, a move, Undo or the like.
 var arrived_at: MonotonicTime? = none
 
 pub live forecast = outlook.forecast(@game.forest)
