@@ -14,8 +14,8 @@ one has been tried only in Chromium.
 
 ## How to play
 
-- **Press Play.** The years stop by themselves when there's a new hybrid, a cycle's last chance, or
-  a fallen wood.
+- **Press Play.** The years stop by themselves when there's a new hybrid, a cycle's last chance, a
+  fallen wood, or a carry that you've planned.
 - **Drag a twig of eggs to another wood,** or press it and then choose all or half. Each wood shows
   whom the brood would meet there, and how long it would last.
 - **Plant a wood** in a clearing, for an acorn.
@@ -23,6 +23,8 @@ one has been tried only in Chromium.
   and a white ring is a collision. Wind it to a cycle, and that cycle's years line up in spokes.
   Choose a year to run to it, or to turn back and try again. From the keyboard, ← and → go a year at
   a time, Page Up ten later and Page Down ten earlier, and Home and End to the ends of those shown.
+- **Find a plan** for any cycle in the notebook's Plans tab, and follow it. The spiral marks its two
+  years, and the strip says when it's time to carry.
 
 There are ten honors to earn, and the strip above the valley suggests the next. The game is saved in
 the browser as you play, and every tab shows the same one. A tab that finds it has fallen behind
@@ -54,7 +56,8 @@ The first three are the brief's. The numbers, and the rest, are this page's own 
    flock, but 40 always stay.
 5. Survivors pair at random and lay 8 eggs to a pair, up to the 40,000 that a grown wood has twigs
    for. A mixed pair's young wait for the sum or the difference of their parents' cycles. Cycles
-   outside 2 to 19, and clutches of under 100, never hatch.
+   outside 2 to 19, and clutches of under 100, never hatch. A wood's room limits only the eggs that
+   are laid there, and not those that are carried in.
 6. A wood takes 20 years to grow and falls at 220. You start with two acorns, and get another every
    40 years.
 7. A cycle has its last chance in a year when the forest has at least 1,500 new eggs of it, whoever
@@ -75,6 +78,21 @@ The first three are the brief's. The numbers, and the rest, are this page's own 
     forecast.
 11. The strip says that a coming collision lays "Their next eggs" if the forest has ever had that
     cycle, and "Their first eggs" if not.
+12. A plan for a cycle is one carry of a whole twig, this year or in the next 19, with no other move.
+    Afterwards, within today's forecast, the wood it's carried to has a collision that lays at least
+    1,500 eggs of that cycle as a hybrid, in a year when that wood would otherwise have laid fewer
+    than 1,500 of it. The first such collision is the plan's. As in the list of collisions, a cycle
+    that came up in a collision isn't one of its hybrids. An ended game has no plans.
+13. Plans are ordered by earliest collision, most eggs, earliest carry, shortest cycle carried, and
+    then by the names of the woods carried from, and to. Of those whose collisions share a year and
+    a wood, only the first counts. The first three are listed. The list waits while the years run.
+14. You follow one plan at a time, and its carry's year is news. Making that carry in that year, or
+    starting a new forest, ends it quietly. After any other move, Undo, Redo, turning back or passing
+    year, the same carry in the same year is judged afresh by rule 12. If it's no longer a plan, it
+    ends, and the window that made the change says that it's off.
+15. Following isn't a move, and nothing revives a plan that has ended. The followed plan outlasts a
+    reload, and every window shows the same one. A saved plan that can't be read, or doesn't work,
+    is dropped without a word, and the forest is kept.
 
 Nothing is left to chance, so the forecast, which sees 140 years ahead, is exact.
 
@@ -84,6 +102,10 @@ Nothing is left to chance, so the forecast, which sees 140 years ahead, is exact
   change or reload the game.
 - Turning back never drops a move that you weren't asked about.
 - Undo brings back exactly the game that turning back left.
+- A plan on show comes true: if you make its carry and no other move, exactly those eggs are laid,
+  in that wood and year.
+- No better plan is left off the list, and you're told there's none only when there's none.
+- Looking at plans or following one never changes the forest or your moves.
 - The forest's rules are fixed, so a save doesn't name them. Every later version must replay an old
   save as the same forest.
 
