@@ -3,6 +3,7 @@ import ./rules/brood { Cycle }
 import ./rules/forest { Site }
 import ./rules/game { last_year }
 import ./rules/outlook { Collision, Fate, years_foreseen }
+import ./rules/plans { Carry }
 
 const grove_names: List<Text> = [
   "Alder Hollow",
@@ -38,6 +39,17 @@ pub fn meeting(collision: Collision, own: Cycle) -> Text {
   others = listed(collision.cycles.filter(cycle => cycle != own))
   young = if collision.hybrids.is_empty() { "" } else { ", making {listed(collision.hybrids)}" }
   "Meets the {others} in year {collision.year}{young}."
+}
+
+// A coming collision, as a keeper who wants one of its hybrids sees it.
+pub fn birth(collision: Collision, is_first: Bool) -> Text {
+  which = if is_first { "first" } else { "next" }
+  "Their {which} eggs will be laid in {grove_name(collision.site)} in year {collision.year}."
+}
+
+// Such as "the 4s from Alder Hollow to Beech Hill".
+pub fn route(carry: Carry) -> Text {
+  "the {carry.cycle}s from {grove_name(carry.from)} to {grove_name(carry.to)}"
 }
 
 pub fn fate(end: Fate, this_year: Int) -> Text {

@@ -70,10 +70,7 @@ fn describe(hint: Hint) -> Text {
 
 fn describe_breeding(breeding: Breeding) -> Text {
   match breeding {
-    :await_birth(collision, is_first) => {
-      which = if is_first { "first" } else { "next" }
-      "Their {which} eggs will be laid in {words.grove_name(collision.site)} in year {collision.year}."
-    }
+    :await_birth(collision, is_first) => words.birth(collision, is_first)
     :cross(pairs) => {
       choices = pairs.first_items(3).map(((mother, father)) => "the {mother}s and {father}s")
       "Carry twigs so that {choices.join(", or ")} come up together."

@@ -56,3 +56,10 @@ pub fn expect_game(tab: BrowserTab, year: Int, entries: List<Entry>) {
   saved = tab.stored(:local, "forest") else panic("nothing is saved")
   expect year_of(tab) == year and json.decode<Journal>(saved) == Journal { year, entries }
 }
+
+pub fn open_plans(tab: BrowserTab, cycle: Int) {
+  tab.click("Plans")
+  tab.type("Cycle to breed", "{cycle}s")
+}
+
+pub fn plans_in(tab: BrowserTab) -> List<Text> { tab.texts(css(".plans .what")) }

@@ -6,6 +6,7 @@ import ../words
 import ./cycles { CycleTable }
 import ./grove_notes { GroveNotes }
 import ./honors { HonorList }
+import ./plans { Plans }
 
 pub view Notebook() {
   <section class="panel notebook" aria-label="Notebook">
@@ -21,6 +22,7 @@ pub view Notebook() {
           :grove => "{words.grove_name(book.site)}"
           :cycles => "Cycles"
           :honors => "Honors {keeper.earned.size}/{keeper.standings.size}"
+          :plans => "Plans"
         }
       }
     </tabs.Tabs>
@@ -29,6 +31,7 @@ pub view Notebook() {
         :grove => <GroveNotes site={book.site}/>
         :cycles => <CycleTable/>
         :honors => <HonorList/>
+        :plans => <Plans/>
       }
     </tabs.Panel>
   </section>

@@ -1,0 +1,52 @@
+// The notebook's plans for breeding a cycle.
+import ../rules/advice { how_to_breed }
+import ../rules/brood { Cycle }
+import ../rules/mating { every_cycle }
+import ../rules/outlook
+import ../rules/plans { Plan, best_plans, years_to_carry }
+import ../state/clock
+import ../state/keeper
+import ../state/notebook
+import ../words
+
+pub view Plans() {
+  <label class="wanted">
+    "Cycle to breed"
+    <select id="wanted" value={notebook.wanted} on.change={notebook.open_plans(value)}>
+      for cycle in every_cycle() { <option value={cycle}>"{cycle}s"</option> }
+    </select>
+  </label>
+
+  // A search in every year would slow the years down.
+  if clock.is_running {
+    <p class="muted">"Plans are listed when the years stop."</p>
+  } else {
+    <Shortlist wanted={notebook.wanted}/>
+  }
+}
+
+view Shortlist(wanted: Cycle) {
+  live best = best_plans(keeper.game.forest, wanted)
+  live breeding =
+    how_to_breed(wanted, keeper.living, keeper.ever_had, outlook.collisions(keeper.forecast))
+
+  <div class="verdict" role="status">
+    if @best.is_empty() {
+      <p>"No single carry in the next {years_to_carry} years makes them."</p>
+    }
+    if @breeding is :await_birth(collision, is_first) {
+      <p class="muted">{words.birth(collision, is_first)}</p>
+    }
+  </div>
+  <ol class="rows plans" aria-label="Plans for the {wanted}s">
+    for plan in @best key (plan.year, plan.carry.to) {
+      <li><span class="what">{describe(plan)}</span></li>
+    }
+  </ol>
+}
+
+fn describe(plan: Plan) -> Text {
+  "In year {plan.carry.year}, carry {words.route(plan.carry)}. "
+    + "The {words.listed(plan.parents)} meet there in year {plan.year}, "
+    + "and lay {plan.eggs.with_commas()} eggs of the {plan.wanted}s."
+}
