@@ -121,6 +121,17 @@ main {
   flex: 1;
 }
 
+/* A button follows the last of its words, since the strip has no room for a row of them. */
+.errand p {
+  display: inline;
+}
+
+.errand button {
+  min-height: 1.5rem;
+  height: auto;
+  padding-block: 0;
+}
+
 .lasting { color: var(--thriving) }
 .doomed { color: var(--alarm) }
 .meeting { color: var(--gold) }
@@ -205,8 +216,29 @@ dialog h2 {
     flex-basis: 100%;
   }
 
+  /* It's scrolled clear of the strip and the controls. */
+  .notebook {
+    scroll-margin-block: 8.75rem 4rem;
+  }
+
   .toasts {
     --toasts-inset: auto 0.5rem 4.5rem auto;
+  }
+}
+
+@media (max-width: 480px) {
+  .guide {
+    height: 8.25rem;
+    font-size: 0.88rem;
+  }
+
+  .notebook [role="tablist"] {
+    gap: 0;
+    justify-content: space-between;
+  }
+
+  .notebook [role="tab"] {
+    font-size: clamp(0.88rem, 4.3vw, 1.15rem);
   }
 }
 

@@ -1,9 +1,10 @@
 // The strip above the valley, which says what needs the keeper now.
 import ../rules/advice { Breeding, Hint, advise }
-import ../rules/brood { cycles_of }
+import ../rules/brood { Cycle, cycles_of }
 import ../rules/honors { chorus_size }
 import ../state/hand
 import ../state/keeper
+import ../state/notebook
 import ../words
 import ./carrying { Carrying }
 import ./ending
@@ -51,10 +52,24 @@ view NextStep() {
         <span class="muted">" That takes {chorus_size.with_commas()} that survive the birds."</span>
       }
     </p>
-    if advice.hint != :plain { <p class="muted">{describe(advice.hint)}</p> }
+    <div class="errand">
+      if advice.hint != :plain { <p class="muted">{describe(advice.hint)}</p> }
+      if advice.hint is :breed(:cross(_)) | :breed_more(:cross(_))
+          and advice.honor.cycle is some(cycle) {
+        " "
+        <button class="small" on.click={find_plan(cycle)}>"Find a plan"</button>
+      }
+    </div>
   } else {
     <p>"You have earned every honor, or are on course for it."</p>
   }
+}
+
+// The notebook is under the valley, and often off the screen.
+fn find_plan(cycle: Cycle) {
+  notebook.open_plans(cycle)
+  Window.scroll_into_view("notes")
+  Window.focus("wanted")
 }
 
 fn describe(hint: Hint) -> Text {

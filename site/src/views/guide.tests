@@ -172,7 +172,7 @@ test "the 11s get the warning as the 7s do" {
   expect hint(tab) == "{warning} Carry twigs so that the 4s and 7s come up together."
 }
 
-test "the strip has room for the warning and three pairs of parents" {
+test "the strip has room for the warning, three pairs of parents and its button" {
   entries = [
     Entry { year: 1, deed: :plant(5) },
     Entry { year: 1, deed: :carry(1, 0, 5, :half) },
@@ -180,11 +180,11 @@ test "the strip has room for the warning and three pairs of parents" {
     Entry { year: 7, deed: :carry(0, 1, 7, :all) },
   ]
   tab = open_saved(Journal { year: 24, entries })
-  tab.resize(each(360, 700, 1120), 800)
+  tab.resize(each(320, 360, 490, 700, 870, 1120), 800)
   expect hint(tab)
     == "{warning} Carry twigs so that the 2s and 5s, or the 4s and 11s, or the 5s and 12s come up together."
   (strip, text) = (tab.bounding_box(css(".guide")), tab.bounding_box(css(".guide > div")))
-  expect text.y + text.height <= strip.y + strip.height
+  expect text.y + text.height <= strip.y + strip.height and tab.is_visible("Find a plan")
 }
 
 const promise_of_year_seven = "watch the 3s and 4s of Alder Hollow meet in year 7"

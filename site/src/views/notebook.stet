@@ -9,7 +9,7 @@ import ./honors { HonorList }
 import ./plans { Plans }
 
 pub view Notebook() {
-  <section class="panel notebook" aria-label="Notebook">
+  <section id="notes" class="panel notebook" aria-label="Notebook">
     <tabs.Tabs
       id="notebook"
       aria-label="Notebook"

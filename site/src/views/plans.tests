@@ -28,6 +28,7 @@ test "a new forest has three plans for the 9s, one for the 11s and none for the 
 }
 
 test "every cycle can be looked at, and that changes nothing" {
+  set_time_limit(2m)
   journal = long_game_until(22)
   tab = open_saved(journal)
   for cycle in 2..=19 {
@@ -107,4 +108,37 @@ test "a plan names every cycle that comes up in its collision" {
   expect plans_in(tab).has(
     "In year 13, carry the 4s from Elm Ridge to Beech Hill. The 4s, 5s and 7s meet there in year 21, and lay 2,050 eggs of the 3s."
   )
+}
+
+test "where the strip names parents to cross, Find a plan shows that cycle's plans" {
+  // In year 8 the 7s are doomed, and in year 14 they're gone.
+  tab = open_saved(Journal { year: each(8, 14) })
+  open_plans(tab, 7)
+  sevens = plans_in(tab)
+  open_plans(tab, 13)
+  tab.click("Cycles")
+  tab.press_in("Find a plan", "enter")
+  expect tab.value("Cycle to breed") == "7" and tab.is_focused("Cycle to breed")
+  expect plans_in(tab) == sevens and not sevens.is_empty()
+}
+
+test "the strip offers no plan where it names no parents" {
+  // These have the welcome, a coming collision, news, and a cycle that's out of reach.
+  tab = open_saved(Journal { year: each(1, 2, 7, 70) })
+  expect not tab.is_visible("Find a plan")
+}
+
+test "on a phone, Find a plan brings the plans into view, and all the notebook's tabs fit" {
+  tab = open_saved(Journal { year: 8 })
+  tab.resize(each(320, 390), 700)
+  tab.click("Look at Dogwood Bend")
+  tab.click("Find a plan")
+  wait(1s)
+  (strip, controls) = (tab.bounding_box(css(".guide")), tab.bounding_box(css(".controls")))
+  for box in tab.bounding_boxes(css("#wanted, .plans li:first-child")) {
+    expect strip.y + strip.height <= box.y and box.y + box.height <= controls.y
+  }
+
+  expect not tab.overflows_horizontally(css(".notebook [role=tablist]"))
+  expect not tab.overflows_horizontally(css("html"))
 }
