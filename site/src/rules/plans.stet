@@ -1,4 +1,5 @@
 // Single carries that would breed a cycle. Each is tried on a copy of the forest, so it's exact.
+import json { Json }
 import ./brood { Cycle, count_of_cycle, cycles_of }
 import ./forest { Forest, Site, grove_count }
 import ./game { Deed, Year, after_deed }
@@ -12,6 +13,8 @@ pub const eggs_worth_a_plan = 1500
 
 // One whole twig, taken to another wood in that year.
 pub data Carry { year: Int, from: Site, to: Site, cycle: Cycle }
+
+pub Carry is Json
 
 pub fn Carry.deed(self) -> Deed { :carry(@from, @to, @cycle, :all) }
 

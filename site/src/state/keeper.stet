@@ -1,12 +1,15 @@
 // The game that is being played, and every way to change it.
 import extra/undo { History }
 import widgets/toasts
+import ../rules/forest { Forest }
 import ../rules/game { Deed, Game, Journal, Year, replay }
 import ../rules/honors { Honor }
+import ../rules/intent { Change }
 import ../rules/ledger { ledger_of }
 import ../rules/news { news_of }
 import ../rules/outlook
 import ./clock
+import ./following
 import ./hand
 import ./saving
 
@@ -52,46 +55,47 @@ pub fn is_news_too_fresh() -> Bool {
 pub fn pass_year() {
   if is_news_too_fresh() { return }
   hand.put_back()
-  before = copy @earned
+  (before, earned_before) = (copy @game.forest, copy @earned)
   @game.pass_year()
   @arrived_at = Clock.monotonic()
-  note_progress(before)
+  note_progress(before, :other, earned_before)
 }
 
 // Returns false if the rules refuse it.
 pub fn perform(deed: Deed) -> ignorable Bool {
   journal = @game.journal()
-  before = copy @earned
+  (before, earned_before) = (copy @game.forest, copy @earned)
   @game.perform(deed) catch _ { return false }
   @steps.record(journal)
   @arrived_at = none
-  note_progress(before)
+  note_progress(before, :move(deed), earned_before)
   true
 }
 
-fn note_progress(earned_before: [Honor]) {
+fn note_progress(before: Forest, change: Change, earned_before: [Honor]) {
   @revision += 1
   if not saving.save(@game.journal()) { return follow_other_tab() }
+  following.review(before, change)
   for honor in @earned {
     if not earned_before.has(honor) { toasts.show("Honor earned: {honor.title}", kind: :success) }
   }
 }
 
-pub fn turn_back_to(year: Int) {
+pub fn turn_back_to(year: Int, change: Change = :other) {
   @steps.record(@game.journal())
-  go_to(@game.journal().turned_back_to(year))
+  go_to(@game.journal().turned_back_to(year), change)
 }
 
-pub fn start_over() { turn_back_to(1) }
+pub fn start_over() { turn_back_to(1, change: :new_forest) }
 
 pub fn undo() {
   var journal = @game.journal()
-  if @steps.undo(edit journal) { go_to(journal) }
+  if @steps.undo(edit journal) { go_to(journal, :other) }
 }
 
 pub fn redo() {
   var journal = @game.journal()
-  if @steps.redo(edit journal) { go_to(journal) }
+  if @steps.redo(edit journal) { go_to(journal, :other) }
 }
 
 // Undo would now erase what was done in the other tab, so its steps are forgotten.
@@ -99,6 +103,7 @@ pub fn follow_other_tab() {
   is_arrival = is_new_year(@game.journal(), saving.journal)
   @steps.clear()
   show(saving.journal)
+  following.read_again()
   if is_arrival { @arrived_at = Clock.monotonic() }
 }
 
@@ -108,9 +113,10 @@ fn is_new_year(shown: Journal, latest: Journal) -> Bool {
     and (shown.entries + latest.entries).all(entry => entry.year < latest.year)
 }
 
-fn go_to(journal: Journal) {
+fn go_to(journal: Journal, change: Change) {
+  before = copy @game.forest
   show(journal)
-  if not saving.save(journal) { follow_other_tab() }
+  if saving.save(journal) { following.review(before, change) } else { follow_other_tab() }
 }
 
 fn show(journal: Journal) {

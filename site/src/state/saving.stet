@@ -25,6 +25,9 @@ pub fn save(latest: Journal) -> Bool {
   })
 }
 
+// Catches up with any save that this tab hasn't heard of.
+pub fn read_again() { @slot.read_again() }
+
 task report_unreadable_save {
   run while @slot.is_unreadable
 

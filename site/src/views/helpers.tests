@@ -63,3 +63,21 @@ pub fn open_plans(tab: BrowserTab, cycle: Int) {
 }
 
 pub fn plans_in(tab: BrowserTab) -> List<Text> { tab.texts(css(".plans .what")) }
+
+// Follows the plan that's at this place in a cycle's list.
+pub fn follow(tab: BrowserTab, cycle: Int, place: Int = 1) {
+  open_plans(tab, cycle)
+  tab.click(css(".plans li:nth-child({place}) button"))
+}
+
+// What the notebook says of the plan that's followed, or nothing if there's none.
+pub fn followed_in(tab: BrowserTab) -> Text {
+  tab.click("Plans")
+  tab.texts(css(".followed .what")).join("\n")
+}
+
+// Leaves out the honors that are earned along the way.
+pub fn notices_in(tab: BrowserTab) -> List<Text> {
+  notices = tab.texts(css(".toast")).map(notice => notice.replace(" ×", ""))
+  notices.filter(notice => not notice.starts_with("Honor earned"))
+}

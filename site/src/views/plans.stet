@@ -1,10 +1,12 @@
 // The notebook's plans for breeding a cycle.
 import ../rules/advice { how_to_breed }
 import ../rules/brood { Cycle }
+import ../rules/intent { Intent }
 import ../rules/mating { every_cycle }
 import ../rules/outlook
 import ../rules/plans { Plan, best_plans, years_to_carry }
 import ../state/clock
+import ../state/following
 import ../state/keeper
 import ../state/notebook
 import ../words
@@ -23,6 +25,11 @@ pub view Plans() {
   } else {
     <Shortlist wanted={notebook.wanted}/>
   }
+
+  // It comes last, so that the list stays still under a press on Follow.
+  <div role="status" tabindex="-1">
+    if following.plan is some(plan) { <Followed plan={plan}/> }
+  </div>
 }
 
 view Shortlist(wanted: Cycle) {
@@ -39,10 +46,32 @@ view Shortlist(wanted: Cycle) {
     }
   </div>
   <ol class="rows plans" aria-label="Plans for the {wanted}s">
-    for plan in @best key (plan.year, plan.carry.to) {
-      <li><span class="what">{describe(plan)}</span></li>
-    }
+    for plan in @best key (plan.year, plan.carry.to) { <Offer plan={plan}/> }
   </ol>
+}
+
+view Offer(plan: Plan) {
+  <li>
+    <span id="plan-{plan.year}-{plan.carry.to}" class="what">{describe(plan)}</span>
+    <button
+      class="small"
+      aria-describedby="plan-{plan.year}-{plan.carry.to}"
+      aria-current={following.plan == plan}
+      on.click={following.follow(Intent.of(plan))}
+    >
+      "Follow"
+    </button>
+  </li>
+}
+
+view Followed(plan: Plan) {
+  <div class="followed">
+    <p>
+      <b class="meeting">"Your plan for the {plan.wanted}s. "</b>
+      <span class="what">{describe(plan)}</span>
+    </p>
+    <button class="small" on.click={following.stop()}>"Stop following"</button>
+  </div>
 }
 
 fn describe(plan: Plan) -> Text {

@@ -1,0 +1,30 @@
+// The plan that a keeper is following, and what ends it.
+import json { Json }
+import ./brood { Cycle }
+import ./forest { Forest }
+import ./game { Deed }
+import ./plans { Carry, Plan, judge }
+
+// This is all that's kept of a plan. Its collision and eggs are worked out afresh from the forest.
+pub data Intent { wanted: Cycle, carry: Carry }
+
+pub Intent is Json
+
+pub fn Intent.of(plan: Plan) -> Intent { Intent { wanted: plan.wanted, carry: plan.carry } }
+
+pub fn Intent.plan_in(self, forest: Forest) -> Plan? { judge(forest, @wanted, @carry) }
+
+// `other` is a passing year, Undo, Redo or turning back.
+pub type Change = move(Deed) | new_forest | other
+
+pub type Outcome = goes_on | ends_quietly | is_off
+
+// What becomes of it when a change turns one forest into another.
+pub fn Intent.outcome(self, before: Forest, change: Change, after: Forest) -> Outcome {
+  // It was saved, but didn't work and so wasn't on show. The change mustn't revive it.
+  if @plan_in(before) is none { return :ends_quietly }
+
+  is_carried_out = change == :move(@carry.deed()) and before.year == @carry.year
+  if is_carried_out or change == :new_forest { return :ends_quietly }
+  if @plan_in(after) is none { :is_off } else { :goes_on }
+}
