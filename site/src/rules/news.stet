@@ -3,6 +3,7 @@ import ./brood { Cycle, count_of_cycle, cycle_size }
 import ./forest { Site, grove_count }
 import ./game { Game, Year, last_year }
 import ./mating { every_cycle }
+import ./plans { Carry }
 
 // Fewer eggs than this would hardly outnumber the appetite of the smallest flock.
 const worth_saving = 1500
@@ -15,6 +16,8 @@ pub data News {
   failing: List<Cycle> = [],
   // Woods that fell this year, and haven't been replanted.
   fallen: List<Site> = [],
+  // The carry of the plan that's being followed, if this is its year.
+  due: Carry? = none,
 }
 
 pub fn News.is_empty(self) -> Bool { self == News {} }
@@ -42,7 +45,7 @@ spec fn is_new_hybrid(game: Game, cycle: Cycle) -> Bool {
   }
 }
 
-pub fn news_of(game: Game, forecast: [Year]) -> News {
+pub fn news_of(game: Game, forecast: [Year], planned: Carry? = none) -> News {
   // No last chance goes by without a word.
   claim every cycle: Cycle {
     if not game.is_over() and has_last_chance(game, forecast, cycle) {
@@ -67,7 +70,8 @@ pub fn news_of(game: Game, forecast: [Year]) -> News {
   newborn = laid.filter(cycle => is_newborn(game, cycle))
   failing =
     laid.filter(cycle => not newborn.has(cycle) and is_failing(game.year(), forecast, cycle))
-  News { newborn, failing, fallen }
+  due = if planned?.year == game.year() { planned } else { none }
+  News { newborn, failing, fallen, due }
 }
 
 fn came_up(year: Year, cycle: Cycle) -> Bool {

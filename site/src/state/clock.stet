@@ -49,7 +49,7 @@ pub fn set_pauses_for_news(is_on: Bool) {
   pause_for_any_news()
 }
 
-fn pause_for_any_news() {
+pub fn pause_for_any_news() {
   if @waits_for_news { pause() }
 }
 

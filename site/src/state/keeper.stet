@@ -33,7 +33,7 @@ pub live living = @ledger.filter(lineage => lineage.is_living()).map(lineage => 
 pub live ever_had = @ledger.map(lineage => lineage.cycle)
 pub live standings = honors.standings(@game, @forecast)
 pub live earned = @standings.filter(standing => standing.is_earned).map(standing => standing.honor)
-pub live news = news_of(@game, @forecast)
+pub live news = news_of(@game, @forecast, planned: following.plan?.carry)
 pub live can_undo = @steps.can_undo()
 pub live can_redo = @steps.can_redo()
 

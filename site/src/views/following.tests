@@ -1,6 +1,6 @@
 // Following a plan, and what ends it.
 import json
-import test_tabs { BrowserTab, css, wait }
+import test_tabs { BrowserTab, becomes_true, css, wait }
 import ../rules/game { Entry, Journal }
 import ../rules/long_game { long_game_until }
 import ./helpers {
@@ -216,4 +216,106 @@ test "with no room to save it, a plan is still followed, and still ends" {
   pass_years(tab, 2)
   turn_back_by(tab, 2)
   expect followed_in(tab) == ""
+}
+
+const time_for_fours = "Time to carry the 4s from Alder Hollow to Beech Hill."
+
+fn headlines(tab: BrowserTab) -> List<Text> { tab.texts(css(".guide b")) }
+
+test "the years stop and wait in the carry's year, and Carry it is an ordinary move" {
+  set_time_limit(2m)
+  tab = open_following_nines()
+  tab.click("Swift")
+  tab.click("Play")
+  expect becomes_true(2s, () => year_of(tab) == 3)
+  expect headlines(tab) == [time_for_fours] and tab.is_visible("Play")
+  wait(200ms)
+  tab.click("Play")
+  wait(1s)
+  expect_game(tab, 3, [])
+
+  tab.press_in("Carry it", "enter")
+  expect_game(tab, 3, [Entry { year: 3, deed: :carry(0, 1, 4, :all) }])
+  expect followed_in(tab) == "" and notices_in(tab).is_empty() and not tab.is_visible("Carry it")
+  tab.click("Play")
+  wait(2s)
+  tab.click("Look at Beech Hill")
+  expect year_of(tab) == 11
+    and tab.texts(css(".waiting li")).any(row => row.starts_with("9 9,999 eggs."))
+
+  tab.click("Undo")
+  expect_game(tab, 3, [])
+  expect twigs_in(tab, 0) == ["4 40k"] and followed_in(tab) == "" and headlines(tab) == ["Next:"]
+}
+
+test "the carry is announced beside other news" {
+  tab = open_saved(Journal { year: 5 })
+  follow(tab, 11)
+  tab.click("Run to year 7, in Alder Hollow")
+  wait(1s)
+  expect headlines(tab)
+    == ["Time to carry the 7s from Alder Hollow to Elm Ridge.", "Hybrid 7s are in the twigs."]
+}
+
+test "a run to a later year stops for the carry, as does a key that's held down" {
+  tab = open_following_nines()
+  if each(true, false) {
+    tab.click("Run to year 7, in Alder Hollow")
+  } else {
+    tab.key_down("n")
+    tab.key_repeat("n")
+    wait(600ms)
+    tab.key_repeat("n")
+  }
+
+  wait(1s)
+  expect year_of(tab) == 3 and headlines(tab) == [time_for_fours]
+}
+
+test "a plan for this very year is news at once, and only its own twig is marked" {
+  tab = open_game()
+  carry(tab, 3, "Alder Hollow", "Chestnut Dell")
+  tab.click("Twig of 4s in Elm Ridge")
+  tab.click("Half")
+  tab.click("Hang it in Chestnut Dell")
+  tab.store(:local, "plan", `{"wanted":9,"carry":{"year":1,"from":2,"to":1,"cycle":4}}`)
+  expect headlines(tab) == ["Time to carry the 4s from Chestnut Dell to Beech Hill."]
+  expect tab.count(css(".in-the-news")) == 1
+    and tab.name_of(css(".in-the-news")) == "Twig of 4s in Chestnut Dell"
+  tab.click("Plans")
+  tab.click("Stop following")
+  expect tab.count(css(".in-the-news, .guide.urgent")) == 0
+}
+
+test "a plan that another window follows stops the years if it's already due" {
+  tab = open_saved(Journal { year: 2 })
+  tab.click("Play")
+  tab.store(:local, "plan", saved_nines)
+  wait(2s)
+  expect year_of(tab) == 3 and headlines(tab) == [time_for_fours]
+}
+
+test "when two windows both press Carry it, it's carried once and neither says that it's off" {
+  set_time_limit(2m)
+  first = open_saved(Journal { year: 3 })
+  follow(first, 9)
+  second = open_game()
+  expect headlines(second) == [time_for_fours]
+  first.click("Carry it")
+  if second.is_visible("Carry it") { second.click("Carry it") }
+  wait(200ms)
+  for tab in [first, second] {
+    expect_game(tab, 3, [Entry { year: 3, deed: :carry(0, 1, 4, :all) }])
+    expect followed_in(tab) == "" and notices_in(tab).is_empty()
+  }
+}
+
+test "the strip has room for the carry and a new hybrid" {
+  tab = open_saved(Journal { year: 7 })
+  follow(tab, 11)
+  for width in [320, 390, 490, 700, 870, 1120] {
+    tab.resize(width, 800)
+    (strip, text) = (tab.bounding_box(css(".guide")), tab.bounding_box(css(".guide > div")))
+    expect headlines(tab).size == 2 and text.y + text.height <= strip.y + strip.height
+  }
 }

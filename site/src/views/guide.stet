@@ -17,7 +17,7 @@ pub view Guide() {
     } else if hand.held is some(twig) {
       <Carrying twig={twig}/>
     } else {
-      <div role="status">
+      <div role="status" tabindex="-1">
         if not keeper.news.is_empty() {
           <Bulletin/>
         } else if keeper.game.year() == 1 and is_first_meeting_foreseen() {
@@ -98,6 +98,14 @@ fn describe_breeding(breeding: Breeding) -> Text {
 view Bulletin() {
   live news = keeper.news
 
+  // It comes first, so that its button is in view however much other news there is.
+  if @news.due is some(carry) {
+    <div class="errand">
+      <p><b class="meeting">"Time to carry {words.route(carry)}."</b></p>
+      " "
+      <button class="small primary" on.click={keeper.perform(carry.deed())}>"Carry it"</button>
+    </div>
+  }
   if not @news.newborn.is_empty() {
     <p>
       <b class="meeting">"Hybrid {words.listed(@news.newborn)} are in the twigs. "</b>

@@ -24,7 +24,9 @@ pub view Twig(site: Site, eggs: Brood, among: Int) {
 
   live this_twig = Held { from: site, cycle: eggs.cycle }
   live is_held = hand.held == @this_twig
-  live is_in_the_news = keeper.news.newborn.has(eggs.cycle) or keeper.news.failing.has(eggs.cycle)
+  live is_due = keeper.news.due is some(carry) and carry.from == site and carry.cycle == eggs.cycle
+  live is_in_the_news =
+    @is_due or keeper.news.newborn.has(eggs.cycle) or keeper.news.failing.has(eggs.cycle)
   live offset = if @is_held { @dragged_by } else { none }
 
   fn begin(event: PointerEvent) {
