@@ -3,6 +3,7 @@ import browser
 import math { tau }
 import ../rules/brood { Cycle, cycles_of, headcount }
 import ../rules/game { Year }
+import ../rules/plans { Plan }
 import ./brush { Pen, disc, label, line, mix, ring }
 import ./colors { color_of, dark_ink, pale_ink }
 import ./spiral { Spiral, center, inner_radius, size }
@@ -11,7 +12,7 @@ pub const density = 2.0
 const paper = "#131f21"
 
 // `marked` is the year that is pointed at, and every cycle but `featured` is dimmed.
-pub data Emphasis { marked: Int?, featured: Cycle? }
+pub data Emphasis { marked: Int?, featured: Cycle?, followed: Plan? }
 
 pub fn paint(pen: Pen, spiral: Spiral, history: [Year], forecast: [Year], emphasis: Emphasis) {
   pen.set_transform(density, 0, 0, density, 0, 0)
@@ -24,6 +25,11 @@ pub fn paint(pen: Pen, spiral: Spiral, history: [Year], forecast: [Year], emphas
     for year in years {
       paint_year(pen, spiral, year, emphasis.featured, year.number <= history.size)
     }
+  }
+
+  if emphasis.followed is some(plan) {
+    paint_frame(pen, spiral, plan.carry.year, "#f0c068", turn: 0.125)
+    paint_frame(pen, spiral, plan.year, "#a5dd8a")
   }
 
   paint_marker(pen, spiral, spiral.now, "#f0c068")
@@ -142,4 +148,18 @@ fn paint_marker(pen: Pen, spiral: Spiral, year: F64, color: Str) {
     (dx, dy) = (angle.cos(), angle.sin())
     line(pen, x + gap * dx, y + gap * dy, x + (gap + 5.0) * dx, y + (gap + 5.0) * dy)
   }
+}
+
+// A square round a year's bead, which an eighth of a turn makes a diamond.
+fn paint_frame(pen: Pen, spiral: Spiral, year: Int, color: Str, turn: F64 = 0.0) {
+  if not (spiral.first_year() <= year <= spiral.final_year()) { return }
+  (x, y) = spiral.point_of(F64(year))
+  half = spiral.room_at(F64(year)) + 3.0
+  pen.save()
+  pen.translate(x, y)
+  pen.rotate(tau * turn)
+  pen.stroke_style = color
+  pen.line_width = 2.5
+  pen.stroke_rect(-half, -half, 2.0 * half, 2.0 * half)
+  pen.restore()
 }

@@ -41,3 +41,14 @@
   outline-offset: 1.5px;
   background: linear-gradient(to right, #5ec8e5 50%, #9bdb6e 50%);
 }
+
+.legend .planned-carry {
+  border-color: var(--gold);
+  border-radius: 0;
+  rotate: 45deg;
+}
+
+.legend .planned-collision {
+  border-color: var(--thriving);
+  border-radius: 0;
+}

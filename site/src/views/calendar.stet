@@ -4,13 +4,19 @@ import ../paint/calendar as picture { Emphasis }
 import ../paint/motion { Motion }
 import ../paint/spiral { Reach, Spiral }
 import ../state/almanac
+import ../state/following
 import ../state/keeper
 import ./cycles { Winders }
 
 // The spiral as it's drawn now, which may be on its way to `goal`.
 var drawn = Spiral(keeper.game.year(), almanac.reach, none)
 live goal = Spiral(keeper.game.year(), almanac.reach, almanac.wound_to)
-live emphasis = Emphasis { marked: almanac.marked, featured: almanac.wound_to }
+
+live emphasis = Emphasis {
+  marked: almanac.marked,
+  featured: almanac.wound_to,
+  followed: following.plan,
+}
 
 pub view Calendar() {
   <section class="panel" aria-label="Calendar">
@@ -53,6 +59,14 @@ pub view Calendar() {
       <li><i class="past"></i>"came up"</li>
       <li><i class="future"></i>"will come up"</li>
       <li><i class="collision"></i>"collision in one grove"</li>
+      if following.plan is some(plan) {
+        <li><i class="planned-carry"></i>"your plan's carry, year {plan.carry.year}"</li>
+        <li>
+          <i class="planned-collision"></i>
+          "its collision, year {plan.year}"
+          if plan.year > @goal.final_year() { " (see {Reach.whole.label})" }
+        </li>
+      }
     </ul>
     <Winders/>
   </section>

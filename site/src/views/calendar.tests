@@ -1,7 +1,7 @@
 import math { tau }
 import test_tabs { BrowserTab, TestColor, css, wait }
 import ../rules/long_game { long_game_until }
-import ./helpers { carry, color_in, open_game, open_saved, pass_years, rgb, year_of }
+import ./helpers { carry, color_in, follow, open_game, open_saved, pass_years, rgb, year_of }
 
 with test_tabs
 
@@ -157,4 +157,41 @@ test "collisions that don't fit in the list are counted" {
   // Six are coming at this point in the long game.
   tab = open_saved(long_game_until(22))
   expect tab.count(css(".collisions li")) == 5 and tab.is_visible("And 1 more after those.")
+}
+
+// Half the side of the frame round a year, which is 3 more than the room for its bead.
+fn half_frame(year: Int) -> F64 { tau * (58.0 + 166.0 * F64(year - 1) / 119.0) / 40.0 + 3.0 }
+
+fn has_diamond(tab: BrowserTab, year: Int) -> Bool {
+  along = half_frame(year) * 0.707
+  rgb(color_beside(tab, year, along - 3.0, along + 3.0)) == (0xf0, 0xc0, 0x68)
+}
+
+fn has_square(tab: BrowserTab, year: Int) -> Bool {
+  rgb(color_beside(tab, year, 0.0, half_frame(year))) == (0xa5, 0xdd, 0x8a)
+}
+
+test "the spiral marks the two years of the plan that's followed, and the legend says how" {
+  set_time_limit(2m)
+  tab = open_game()
+  follow(tab, 9)
+  wait(400ms)
+  expect has_diamond(tab, 3) and has_square(tab, 11)
+  expect tab.texts(css(".legend li"))[3..]
+    == ["your plan's carry, year 3", "its collision, year 11"]
+  follow(tab, 11)
+  wait(400ms)
+  expect has_diamond(tab, 7) and has_square(tab, 21)
+  expect not has_diamond(tab, 3) and not has_square(tab, 11)
+  tab.click("Stop following")
+  wait(400ms)
+  expect not has_diamond(tab, 7) and not has_square(tab, 21) and tab.count(css(".legend li")) == 3
+}
+
+test "the legend says where to find a collision that's beyond the near years" {
+  tab = open_saved(long_game_until(600))
+  follow(tab, 6, place: 3)
+  expect tab.texts(css(".legend li")).last() == "its collision, year 736 (see All 1,000)"
+  tab.click("All 1,000")
+  expect tab.texts(css(".legend li")).last() == "its collision, year 736"
 }

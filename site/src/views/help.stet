@@ -4,6 +4,7 @@ import widgets/shortcuts
 import ../rules/birds { cicadas_per_bird }
 import ../rules/brood { longest_cycle, shortest_cycle }
 import ../rules/forest { years_per_acorn }
+import ../rules/plans { eggs_worth_a_plan, years_to_carry }
 import ../rules/wood { lifespan, years_to_grow }
 import ../state/commands
 import ./badge { Badges }
@@ -38,6 +39,14 @@ pub view Help() {
         "It shows what will happen if you do nothing. Wind it to a cycle to line those years up. "
         "Choose a year to run to it, or to turn back and try again. "
         "On the spiral, ← and → go a year at a time, Page Up and Page Down go ten, and Home and End go to its ends."
+      </Topic>
+      <Topic title="The notebook has plans">
+        "Choose a cycle under Plans. Each plan is one carry of a whole twig, this year or in the next {years_to_carry}, "
+        "that leads to at least {eggs_worth_a_plan.with_commas()} hybrid eggs of that cycle, if you make no other move."
+      </Topic>
+      <Topic title="Follow a plan">
+        "The spiral marks its carry with a diamond, and its collision with a square. The years stop when it's time, as for any news, "
+        "and Carry it makes the move. If you spoil the plan or miss its year, you're told that it's off."
       </Topic>
     </div>
     <details>

@@ -86,3 +86,10 @@ test "a held key goes on from a new press, and through the news if the keeper wo
   hold(tab, "n")
   expect year_of(tab) == 25
 }
+
+test "the help explains plans, and following one" {
+  tab = open_game()
+  tab.click("How to play")
+  expect tab.has_text(css(".help"), "one carry of a whole twig, this year or in the next 19")
+  expect tab.has_text(css(".help"), "The years stop when it's time")
+}
