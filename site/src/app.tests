@@ -1,4 +1,5 @@
-import test_tabs { css, wait }
+import test_tabs { css, open_blank_tab, wait }
+import ./rules/game { Entry }
 import ./rules/long_game { long_game_until }
 import ./views/helpers { carry, open_game, open_saved, twigs_in }
 
@@ -11,6 +12,38 @@ test "a busy forest fits every screen" {
   controls = tab.bounding_box("Next swarm")
   expect controls.x + controls.width <= tab.bounding_box(css("html")).width
   expect tab.bounding_box("Play").x >= 0.0
+}
+
+test "at 320 px, every button of the bottom bar shows whole" {
+  tab = open_blank_tab()
+  if each(false, true) { tab.add_touch_screen() }
+  tab.visit("/")
+  tab.set_frame_rate(5)
+  tab.resize(320, 600)
+  for _ in ["Play", "Pause"] {
+    buttons = tab.bounding_boxes(css(".controls button"))
+    expect buttons.size == 6 and buttons.all(box => box.x >= 0.0 and box.x + box.width <= 320.0)
+    expect not tab.overflows_horizontally(css(".play"))
+    expect not tab.overflows_horizontally("Next swarm")
+    tab.click(css(".play"))
+  }
+}
+
+test "eight twigs leave their wood's name and birds clear, in the narrowest groves" {
+  // They're laid in Elm Ridge, but Dogwood Bend's name takes two lines.
+  var journal = long_game_until(45)
+  for cycle in 2..=16 by 2 {
+    journal.entries.push(Entry { year: 45, deed: :carry(4, 3, cycle, :all) })
+  }
+
+  tab = open_saved(journal)
+  for width in [320, 360, 400, 641, 800] {
+    tab.resize(width, 800)
+    wait(200ms)
+    twigs = tab.bounding_boxes(css("#plot-3 .twig"))
+    labels = tab.bounding_boxes(css("#plot-3 .heading > span"))
+    expect twigs.size == 8 and twigs.all(twig => labels.all(label => not twig.overlaps(label)))
+  }
 }
 
 test "on a phone, a twig can be carried from one half of the valley to the other" {

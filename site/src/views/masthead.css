@@ -91,3 +91,17 @@ h1 {
     width: 3.4rem;
   }
 }
+
+@media (width < 360px) {
+  .controls {
+    gap: 0.2rem;
+  }
+
+  .controls button {
+    font-size: 0.78rem;
+  }
+
+  .controls .play {
+    width: 2.9rem;
+  }
+}

@@ -30,6 +30,24 @@
   font-size: 0.75rem;
 }
 
+/* These are the narrowest groves, where full-sized twigs would go one to a row. */
+@media (width < 400px), (640px < width < 800px) {
+  .twig.crowded {
+    gap: 0.1rem;
+    justify-content: center;
+    min-width: 1.5rem;
+    padding: 0.2rem 0.15rem;
+  }
+
+  .twig.crowded b {
+    font-size: 0.92rem;
+  }
+
+  .twig.crowded small {
+    font-size: 0.68rem;
+  }
+}
+
 .twig:hover,
 .twig[aria-pressed="true"] {
   box-shadow: 0 0 0 1.5px #1a1410, 0 0 0 3.5px white, 0 0 18px 4px rgb(255 240 200 / 0.6);

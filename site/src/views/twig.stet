@@ -67,6 +67,7 @@ pub view Twig(site: Site, eggs: Brood, among: Int) {
   <button
     class="plain twig"
     class.in-the-news={@is_in_the_news and hand.held is none}
+    class.crowded={among > 4}
     class.dragged={@offset is not none}
     style.background-color={color_of(eggs.cycle)}
     style.translate="{@offset?.0 else 0.0}px {@offset?.1 else 0.0}px"
