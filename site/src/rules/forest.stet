@@ -55,6 +55,11 @@ pub spec fn follows_the_rules(before: Forest, summers: [Summer], after: Forest) 
 pub fn Forest.pass_year(edit self) -> List<Summer> {
   claim follows_the_rules(old self, result, self)
 
+  // Each grove has the year that it would have had with no others beside it.
+  claim every site in 0..grove_count {
+    grove.a_summer_on((old @groves)[site]) == (@groves[site], result[site])
+  }
+
   var summers = List<Summer>()
   for site in 0..grove_count { summers.push(@groves[site].pass_year()) }
   @year += 1

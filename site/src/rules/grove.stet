@@ -132,6 +132,13 @@ pub fn Grove.pass_year(edit self) -> Summer {
   summer
 }
 
+// That step, taken on a copy, since a claim can't edit anything.
+pub fn a_summer_on(grove: Grove) -> (Grove, Summer)? {
+  var next = copy grove
+  summer = next.pass_year()
+  (next, summer)
+}
+
 spec fn are_left_of(survivors: [Brood], emerged: [Brood]) -> Bool {
   survivors.size == emerged.size and every i, left in survivors {
     left.cycle == emerged[i].cycle

@@ -56,7 +56,7 @@ pub proof fn comes_true(now: Game, foreseen: [Year], later: Game) {
   goes_on_alone(now, later.forest.year)
 }
 
-proof fn goes_on_alone(now: Game, year: Int) {
+pub proof fn goes_on_alone(now: Game, year: Int) {
   require year >= now.forest.year and played(now.entries, year) is not none
   decreases year - now.forest.year
   claim played(now.entries, year) is some(later)

@@ -27,6 +27,9 @@ pub fn review(before: Forest, change: Change) {
   read_again()
   intent = @slot.value else return
   outcome = intent.outcome(before, change, keeper.game.forest)
-  if outcome == :is_off { toasts.show("Your plan for the {intent.wanted}s is off.", kind: :warning) }
+  if outcome == :is_off {
+    toasts.show("Your plan for the {intent.wanted}s is off.", kind: :warning)
+  }
+
   if outcome != :goes_on { stop() }
 }
