@@ -60,6 +60,11 @@ pub fn news_of(game: Game, forecast: [Year], planned: Carry? = none) -> News {
     result.newborn.has(cycle) == (not game.is_over() and is_new_hybrid(game, cycle))
   }
 
+  // A planned carry is announced in its year, and in no other.
+  claim every carry: Carry {
+    (result.due == carry) == (planned == carry and carry.year == game.year() and not game.is_over())
+  }
+
   if game.is_over() { return News {} }
   var fallen = List<Site>()
   for site in 0..grove_count {

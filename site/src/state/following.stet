@@ -13,12 +13,19 @@ live slot = storage.slot<Intent?>("plan", none, on.outside_change: clock.pause_f
 pub live plan = if @slot.value is some(intent) { intent.plan_in(keeper.game.forest) } else { none }
 
 pub fn follow(intent: Intent) {
+  // Every change that the keeper makes to the game is saved, so this makes none.
+  claim never uses saving.save
+
   // A window that has fallen behind was offering the plans of an older forest.
   saving.read_again()
   if intent.plan_in(keeper.game.forest) is not none { @slot.set(intent) }
 }
 
-pub fn stop() { @slot.set(none) }
+pub fn stop() {
+  claim never uses saving.save
+
+  @slot.set(none)
+}
 
 pub fn read_again() { @slot.read_again() }
 

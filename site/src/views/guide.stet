@@ -5,6 +5,7 @@ import ../rules/honors { chorus_size }
 import ../state/hand
 import ../state/keeper
 import ../state/notebook
+import ../state/saving
 import ../words
 import ./carrying { Carrying }
 import ./ending
@@ -67,6 +68,8 @@ view NextStep() {
 
 // The notebook is under the valley, and often off the screen.
 fn find_plan(cycle: Cycle) {
+  claim never uses saving.save
+
   notebook.open_plans(cycle)
   Window.scroll_into_view("notes")
   Window.focus("wanted")
