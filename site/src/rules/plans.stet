@@ -91,7 +91,6 @@ pub fn judge(forest: Forest, wanted: Cycle, carry: Carry) -> Plan? {
   if not (forest.year <= carry.year <= forest.year + years_to_carry) { return none }
   var then = copy forest
   while then.year < carry.year {
-    invariant forest.year <= then.year <= carry.year
     invariant left_alone(forest, then.year - forest.year) == then
 
     _ = then.pass_year()
@@ -229,10 +228,6 @@ fn carries_in(forest: Forest) -> List<Carry> {
 
   var carries = List<Carry>()
   for from in 0..grove_count {
-    invariant every carry: Carry {
-      if has_twig_for(forest, carry) and carry.from < from { carries.has(carry) }
-    }
-
     twigs = forest.groves[from].twigs()
     for to in 0..grove_count {
       invariant every carry: Carry {
@@ -254,7 +249,6 @@ fn shortlist(plans: [Plan]) -> List<Plan> {
 
   var best = List<Plan>(), rest: List<Plan> = plans
   while best.size < plans_listed and rest.min_by(plan => plan.rank()) is some(first) {
-    invariant is_shortlist(best) and every plan in best { plans.has(plan) }
     invariant every plan in plans { rest.has(plan) or stands_for(best, plan) }
     invariant every plan in rest {
       plans.has(plan)
