@@ -27,6 +27,10 @@ pub fn stop() {
   @slot.set(none)
 }
 
+task drop_broken_plan {
+  if @slot.value is not none and @plan is none { stop() }
+}
+
 pub fn read_again() { @slot.read_again() }
 
 // Only the window that made a change does this. One that heard of it late might end a newer plan.

@@ -164,6 +164,23 @@ test "an old save has no plan, and one that can't be read or doesn't work is dro
   expect followed_in(tab) == "" and notices_in(tab).is_empty()
 }
 
+test "a saved plan that doesn't work is forgotten as the page opens" {
+  tab = open_saved(Journal { year: 4 })
+  tab.store(:local, "plan", saved_nines, is_heard: false)
+  tab.reload()
+  tab.store(:local, "forest", json.encode(Journal { year: 3 }))
+  expect year_of(tab) == 3 and followed_in(tab) == ""
+}
+
+test "a plan that a window left unjudged isn't revived by the next change" {
+  // A window that still has the page from before there were plans would save just the forest.
+  tab = open_following_nines()
+  tab.store(:local, "forest", json.encode(Journal { year: 4 }))
+  expect followed_in(tab) == ""
+  turn_back_by(tab, 1)
+  expect year_of(tab) == 3 and followed_in(tab) == "" and notices_in(tab).is_empty()
+}
+
 test "two windows follow one plan, and that costs neither its Undo" {
   set_time_limit(2m)
   (first, second) = (open_game(), open_game())
