@@ -120,7 +120,10 @@ Nothing is left to chance, so the forecast, which sees 140 years ahead, is exact
   seconds of its being left, and none of 30 after 0.3 seconds.
 - If a question's yes opens right under the pointer, the second click of a double click answers it.
   Undo brings the game back.
-- At 320 px, the strip may scroll.
+- The strip may scroll if it has several pieces of news, above all on a phone. "Time to carry" comes
+  first.
+- A plan's collision can be beyond the spiral's near years. The legend then gives its year, and "All
+  1,000" shows its mark.
 
 ## What's proved
 
@@ -164,6 +167,22 @@ tested. The claims are in site/src/rules/, and the longer proofs in its proofs/.
   refused. This takes the browser's JSON parser on trust.
 - The forecast has the next 140 years, or all that are left, and they're just the years that come if
   the keeper does nothing more.
+
+**Plans**
+
+- Every plan that's listed is one by rule 12. In any game that goes on to its year with its carry
+  and no other move, just the cycles that it names come up in that wood, and lay just those eggs.
+- The list has at most three, in the order of rule 13, and each has a collision of its own. Any plan
+  that's left off shares its collision with a listed one that's at least as good, or comes after
+  three that are listed. So the list is empty only if there's no plan. That the woods' order in the
+  valley is that of their names is only tested.
+- Given the forests before and after a change, a followed plan goes on just when it works in both
+  and the change is neither its carry nor a new forest. It's called off just when any other change
+  spoils it. Its carry is news in its year, and in no other. That the page asks this after every
+  change, and acts on the answer, is only tested.
+- What "Follow", "Stop following" and "Find a plan" call never saves a change to the game, and the
+  search can only read the forest. That the page shows the plans of the game on show, and in the
+  right words, is only tested.
 
 **Turning back**
 
@@ -210,6 +229,9 @@ forecast, honors and lists of cycles, and puts its answer in the right words, is
   fallen woods, and that the forest had none of a new hybrid the year before. These are compared
   with letting the years pass and watching, in a game of a thousand years and, but for the twigs'
   trials, in drawn games. The table of cycles is compared with a plain count.
+- That an ended game has no plans. The lists of plans are also compared with making every move in a
+  whole game and watching, in six years of the long game and in drawn games.
+- Saving the followed plan, dropping one that's broken, and showing the same one in every window.
 - The other five honors, which open honor the strip suggests, that it finds every pair of parents,
   that the welcome's meeting will come, and the year that a silent forest offers to turn back to.
 - Which journal the page saves, and which it brings back for Undo, Redo, turning back or another
@@ -230,7 +252,11 @@ No test listens to the sound.
 
 In site/src/, rules/ is the game, with no vars or views. state/ holds the vars, paint/ draws on the
 canvases, and views/ has the markup. A save is the journal of the keeper's moves, which is replayed,
-and that's why the rules mustn't change. One that can't be played is set aside.
+and that's why the rules mustn't change. One that can't be played is set aside. The followed plan is
+saved apart from it, as just the cycle and the carry.
+
+The search for plans runs on the page's own thread. In Chromium on a desktop it took under 50 ms,
+in forests with up to 98 twigs in 20 years, which were the busiest that a greedy player could make.
 
 The page uses Stet's look, icons, dialog, toasts, tabs, menus, tooltips and shortcuts, and
 extra/data_table and extra/undo. It leaves out three parts that might have fitted:
