@@ -18,6 +18,7 @@ one has been tried only in Chromium.
   fallen wood, or a carry that you've planned.
 - **Drag a twig of eggs to another wood,** or press it and then choose all or half. Each wood shows
   whom the brood would meet there, and how long it would last.
+- **Missed a swarm?** "Previous swarm", beside Undo, or the key B, takes you back to it.
 - **Plant a wood** in a clearing, for an acorn.
 - **Read the spiral.** Solid beads are past swarms, hollow ones are those to come if you do nothing,
   and a white ring is a collision. Wind it to a cycle, and that cycle's years line up in spokes.
@@ -93,6 +94,12 @@ The first three are the brief's. The numbers, and the rest, are this page's own 
 15. Following isn't a move, and nothing revives a plan that has ended. The followed plan outlasts a
     reload, and every window shows the same one. A saved plan that can't be read, or doesn't work,
     is dropped without a word, and the forest is kept.
+16. "Previous swarm" turns back to the latest year before this one in which any brood came up, even
+    one that was all eaten. You get that year as it was before any move in it. So, like any turning
+    back, it asks first if you've made a move in that year or since. A yes does nothing if another
+    window has meanwhile made a different year the previous swarm's. Holding B goes back only once.
+17. On "All 1,000", a century's label lies on its own turn of the spiral, within two years of its
+    place and clear of every bead. It's left out if there's no such room.
 
 Nothing is left to chance, so the forecast, which sees 140 years ahead, is exact.
 
@@ -102,6 +109,8 @@ Nothing is left to chance, so the forecast, which sees 140 years ahead, is exact
   change or reload the game.
 - Turning back never drops a move that you weren't asked about.
 - Undo brings back exactly the game that turning back left.
+- "Previous swarm" never skips a swarm, and never lands on a quiet year. The forest that you land in
+  is just the one that you had when that swarm came up.
 - A plan on show comes true: if you make its carry and no other move, exactly those eggs are laid,
   in that wood and year.
 - No better plan is left off the list, and you're told there's none only when there's none.
