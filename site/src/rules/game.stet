@@ -108,6 +108,24 @@ pub fn Game.year(self) -> Int { @forest.year }
 
 pub fn Game.this_year(self) -> read Year { @history[@history.size - 1] }
 
+pub spec fn is_quiet(year: Year) -> Bool {
+  every summer in year.summers { summer.emerged.size == 0 }
+}
+
+// The latest year before this one in which any brood came up.
+pub fn Game.previous_swarm(self) -> Int? {
+  claim if result is some(swarm) {
+    1 <= swarm < @forest.year and not is_quiet(@history[swarm - 1])
+  }
+
+  // No swarm is skipped, and it's none only if there has been none.
+  claim every year in @history {
+    if (result else 0) < year.number < @forest.year { is_quiet(year) }
+  }
+
+  @history[..@year() - 1].last_where(year => year.has_emergence())?.number
+}
+
 pub fn Game.is_over(self) -> Bool {
   claim result == has_ended(@forest)
 

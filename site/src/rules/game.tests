@@ -1,5 +1,6 @@
 import json
 import ./brood { Brood, headcount }
+import ./helpers { Turn, play_long_game, play_turns }
 
 type Move = wait(years: u8) | act(Deed) | carry_first_twig(from: Site, to: Site, share: Share)
 
@@ -51,6 +52,36 @@ test "turning back forgets what was done in that year and since" {
   game.perform(:plant(5))
   game.pass_year()
   expect replay(game.journal().turned_back_to(2)) == before
+}
+
+// Watches a game go by, and keeps a copy of it from each time that a brood falls due.
+data Watcher { seen: Game? = none, at_swarm: Game? = none, at_earlier_swarm: Game? = none }
+
+fn Watcher.check(edit self, game: Game) {
+  if @seen?.year() != game.year() {
+    @at_earlier_swarm = copy @at_swarm
+    forest = @seen?.forest else Forest()
+    if forest.groves.any(grove => grove.broods.any(brood => brood.due() == game.year())) {
+      @at_swarm = game
+    }
+  }
+
+  @seen = game
+  expect game.previous_swarm() == @at_earlier_swarm?.year()
+  if game.previous_swarm() is some(year) {
+    expect replay(game.journal().turned_back_to(year)) == @at_earlier_swarm
+  }
+}
+
+test "the previous swarm is the game that was last seen as a brood came up" (turns: List<Turn>) {
+  var watcher = Watcher {}
+  watcher.check(Game())
+  play_turns(turns, game => watcher.check(game))
+}
+
+test "and so it is all through a game of a thousand years" {
+  var watcher = Watcher {}
+  play_long_game(game => watcher.check(game))
 }
 
 test "a journal that couldn't have been played is refused" {
