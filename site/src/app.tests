@@ -1,9 +1,19 @@
-import test_tabs { css, open_blank_tab, wait }
+import test_tabs { BrowserTab, css, open_blank_tab, wait }
 import ./rules/game { Entry }
 import ./rules/long_game { long_game_until }
-import ./views/helpers { carry, open_game, open_saved, twigs_in }
+import ./views/helpers { carry, open_game, open_saved, twigs_in, year_of }
 
 with test_tabs
+
+fn open_on_small_phone() -> BrowserTab {
+  tab = open_blank_tab()
+  tab.add_touch_screen()
+  tab.visit("/")
+  tab.set_frame_rate(5)
+  tab.resize(320, 600)
+  wait(200ms)
+  tab
+}
 
 test "a busy forest fits every screen" {
   tab = open_saved(long_game_until(45))
@@ -27,6 +37,16 @@ test "at 320 px, every button of the bottom bar shows whole" {
     expect not tab.overflows_horizontally("Next swarm")
     tab.click(css(".play"))
   }
+}
+
+test "at 320 px on a touch screen, Previous swarm can be pressed, and its neighbors show whole" {
+  tab = open_on_small_phone()
+  for _ in 0..3 { tab.tap("Next year") }
+  buttons = tab.bounding_boxes(css(".toolbar button.icon, .controls button"))
+  expect buttons.size == 12 and buttons.all(box => box.x >= 0.0 and box.x + box.width <= 320.0)
+  expect buttons.all(box => buttons.count(other => other.overlaps(box)) == 1)
+  tab.tap("Previous swarm")
+  expect year_of(tab) == 3
 }
 
 test "eight twigs leave their wood's name and birds clear, in the narrowest groves" {

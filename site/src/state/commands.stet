@@ -5,12 +5,13 @@ import ./clock
 import ./hand
 import ./keeper
 
-pub type Order = play | next_year | next_swarm | put_back | undo | redo | help
+pub type Order = play | next_year | next_swarm | previous_swarm | put_back | undo | redo | help
 
 pub const all: List<Command<Order>> = [
   Command { id: :play, label: "Play or pause", keys: "p" },
   Command { id: :next_year, label: "Next year", keys: "n" },
   Command { id: :next_swarm, label: "Next swarm", keys: "s" },
+  Command { id: :previous_swarm, label: "Previous swarm", keys: "b" },
   Command { id: :put_back, label: "Put a twig back", keys: "escape" },
   Command { id: :undo, label: "Undo", keys: "mod+z" },
   Command { id: :redo, label: "Redo", keys: "mod+shift+z" },
@@ -27,6 +28,7 @@ pub fn press(key: KeyEvent) {
     :play => clock.toggle()
     :next_year => clock.step()
     :next_swarm => clock.hurry_to_next_emergence()
+    :previous_swarm => ask_for_previous_swarm()
     :put_back => hand.put_back()
     :undo => keeper.undo()
     :redo => keeper.redo()
@@ -37,7 +39,7 @@ pub fn press(key: KeyEvent) {
 // A key that's held down goes on pressing, but it takes a new press to go past the news.
 fn may_repeat(order: Order) -> Bool {
   match order {
-    :play => false
+    :play | :previous_swarm => false
     :next_year | :next_swarm => not clock.waits_for_news
     :put_back | :undo | :redo | :help => true
   }
@@ -63,13 +65,30 @@ pub action ask_to_start_over() {
   if is_sure { keeper.start_over() }
 }
 
+pub action ask_for_previous_swarm() {
+  skip if running
+
+  year = keeper.game.previous_swarm() else return
+  await ask_to_turn_back(year, destination: :previous_swarm)
+}
+
+// What a year has to be, at the moment that the calendar is turned back to it.
+pub type Destination = any_year | previous_swarm
+
+fn can_turn_back_to(year: Int, destination: Destination) -> Bool {
+  match destination {
+    :any_year => year <= keeper.game.year()
+    :previous_swarm => keeper.game.previous_swarm() == year
+  }
+}
+
 // Asks first if that would drop any moves. Returns whether the calendar was turned back.
-pub fn ask_to_turn_back(year: Int) -> ignorable Bool {
+pub fn ask_to_turn_back(year: Int, destination: Destination = :any_year) -> ignorable Bool {
   // Another tab may play while the question is open. If that changes the moves, it's asked again.
-  while year <= keeper.game.year() {
+  while can_turn_back_to(year, destination) {
     moves = keeper.game.journal().moves_since(year)
     if not moves.is_empty() and not await agrees_to_drop(moves.size, year) { return false }
-    if year <= keeper.game.year() and keeper.game.journal().moves_since(year) == moves {
+    if can_turn_back_to(year, destination) and keeper.game.journal().moves_since(year) == moves {
       keeper.turn_back_to(year)
       return true
     }

@@ -1,4 +1,5 @@
 // How to play.
+import icons { Icon }
 import widgets/dialog
 import widgets/shortcuts
 import ../rules/birds { cicadas_per_bird }
@@ -39,6 +40,11 @@ pub view Help() {
         "It shows what will happen if you do nothing. Wind it to a cycle to line those years up. "
         "Choose a year to run to it, or to turn back and try again. "
         "On the spiral, ← and → go a year at a time, Page Up and Page Down go ten, and Home and End go to its ends."
+      </Topic>
+      <Topic title="Missed a swarm?">
+        "Previous swarm, the " <Icon name={icons.skip_back}/>
+        " button beside Undo or the key B, goes back to the latest year in which a brood came up, with its twigs still in the trees. "
+        "It asks first if that would drop a move."
       </Topic>
       <Topic title="The notebook has plans">
         "Choose a cycle under Plans. Each plan is one carry of a whole twig, this year or in the next {years_to_carry}, "

@@ -59,13 +59,14 @@ test "the key for Pause stops the years, however long it's held" {
 test "no shortcut that's held down takes the years past any kind of news" {
   set_time_limit(2m)
 
-  // These years have a new hybrid, a last chance and a fallen wood.
-  news_year = each(7, 19, 90)
+  // These years have a new hybrid, a last chance and a fallen wood. One key goes the other way.
+  (news_year, earlier_swarm) = each((7, 5), (19, 17), (90, 86))
   letters = commands.all.filter(command => command.keys.size == 1 and command.id != :help)
   tab = open_saved(Journal { year: news_year - 1 })
-  hold(tab, letters[each(0..letters.size)].keys)
+  command = letters[each(0..letters.size)]
+  hold(tab, command.keys)
   wait(1s)
-  expect year_of(tab) == news_year
+  expect year_of(tab) == if command.id == :previous_swarm { earlier_swarm } else { news_year }
 }
 
 test "nor does Enter, held on a button that passes the years" {
@@ -85,6 +86,15 @@ test "a held key goes on from a new press, and through the news if the keeper wo
   tab.press("escape")
   hold(tab, "n")
   expect year_of(tab) == 25
+}
+
+test "the help gives Previous swarm and its key" {
+  tab = open_game()
+  tab.click("How to play")
+  topics = tab.texts(css(".topics p"))
+  expect topics.any(text => text.starts_with("Previous swarm, the button beside Undo or the key B"))
+  tab.click("Keyboard shortcuts")
+  expect tab.texts(css(".help dl"))[0].contains("Previous swarm B")
 }
 
 test "the help explains plans, and following one" {

@@ -1,4 +1,4 @@
-// The controls that aren't about time passing.
+// The controls that don't let the years pass.
 import icons { Icon }
 import widgets/menus
 import ../state/clock
@@ -8,6 +8,15 @@ import ./song { SoundButton }
 
 pub view Toolbar() {
   <div class="toolbar">
+    <button
+      class="ghost icon"
+      aria-label="Previous swarm"
+      data-tip="Previous swarm (B)"
+      disabled={keeper.game.previous_swarm() is none}
+      on.click={commands.ask_for_previous_swarm()}
+    >
+      <Icon name={icons.skip_back}/>
+    </button>
     <button
       class="ghost icon"
       aria-label="Undo"

@@ -138,13 +138,27 @@ test "a tab that missed another's saves doesn't write its old forest over them" 
   expect_game(tab, 500, newer.entries)
 }
 
-type Change = play | next_year | next_swarm | plant | carry | undo | redo | turn_back | start_over
+type Change =
+  | play
+  | next_year
+  | next_swarm
+  | previous_swarm
+  | plant
+  | carry
+  | undo
+  | redo
+  | turn_back
+  | start_over
 
 fn make(tab: BrowserTab, change: Change) {
   match change {
     :play => tab.click("Play")
     :next_year => tab.click("Next year")
     :next_swarm => tab.click("Next swarm")
+    :previous_swarm => {
+      tab.click("Previous swarm")
+      tab.click("Turn back")
+    }
     :plant => tab.click("Plant a wood in Dogwood Bend")
     :carry => carry(tab, 4, "Alder Hollow", "Chestnut Dell")
     :undo => tab.click("Undo")
