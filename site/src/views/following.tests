@@ -52,6 +52,22 @@ test "one plan is followed at a time, and is shown whatever the list is doing" {
   expect followed_in(tab) == ""
 }
 
+test "only the followed plan's row says Following, and no row moves for it" {
+  tab = open_game()
+  tab.resize(320, 700)
+  open_plans(tab, 9)
+  sizes = row_sizes(tab)
+  follow(tab, 9, place: 2)
+  expect tab.texts(css(".plans button")) == ["Follow", "Following", "Follow"]
+  expect row_sizes(tab) == sizes
+  tab.click("Stop following")
+  expect tab.texts(css(".plans button")) == ["Follow", "Follow", "Follow"]
+}
+
+fn row_sizes(tab: BrowserTab) -> List<(F64, F64)> {
+  tab.bounding_boxes(css(".plans .what")).map(box => (box.width, box.height))
+}
+
 test "a plan is brought up to date until a move spoils it, and Undo doesn't revive it" {
   tab = open_following_nines()
   carry(tab, 3, "Alder Hollow", "Beech Hill")

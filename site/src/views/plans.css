@@ -9,8 +9,10 @@
   width: auto;
 }
 
+/* It has room for "Following", so that the list stays still under a press. */
 li button {
   flex: none;
+  min-width: 6em;
 }
 
 li button[aria-current="true"] {

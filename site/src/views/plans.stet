@@ -51,15 +51,17 @@ view Shortlist(wanted: Cycle) {
 }
 
 view Offer(plan: Plan) {
+  live is_followed = following.plan == plan
+
   <li>
     <span id="plan-{plan.year}-{plan.carry.to}" class="what">{describe(plan)}</span>
     <button
       class="small"
       aria-describedby="plan-{plan.year}-{plan.carry.to}"
-      aria-current={following.plan == plan}
+      aria-current={@is_followed}
       on.click={following.follow(Intent.of(plan))}
     >
-      "Follow"
+      if @is_followed { "Following" } else { "Follow" }
     </button>
   </li>
 }

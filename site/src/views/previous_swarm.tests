@@ -106,6 +106,7 @@ test "a followed plan is judged afresh, and one that has ended stays ended" {
   set_time_limit(2m)
   tab = open_game()
   follow(tab, 11)
+  expect tab.texts(css(".plans button")) == ["Following"]
   pass_years(tab, 5)
   tab.press("b")
   expect year_of(tab) == 5 and followed_in(tab).starts_with("In year 7, carry the 7s")
