@@ -49,6 +49,20 @@ test "at 320 px on a touch screen, Previous swarm can be pressed, and its neighb
   expect year_of(tab) == 3
 }
 
+test "on a touch screen, Plant a wood lies within even the narrowest groves" {
+  tab = open_on_small_phone()
+  for width in [320, 360, 641, 1101] {
+    tab.resize(width, 800)
+    wait(200ms)
+    for (site, name) in [(3, "Dogwood Bend"), (5, "Far Oaks")] {
+      (grove, button) =
+        (tab.bounding_box(css("#plot-{site}")), tab.bounding_box("Plant a wood in {name}"))
+      expect grove.x <= button.x and button.x + button.width <= grove.x + grove.width
+      expect not tab.overflows_horizontally("Plant a wood in {name}")
+    }
+  }
+}
+
 test "eight twigs leave their wood's name and birds clear, in the narrowest groves" {
   // They're laid in Elm Ridge, but Dogwood Bend's name takes two lines.
   var journal = long_game_until(45)

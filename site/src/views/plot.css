@@ -76,6 +76,14 @@
   pointer-events: auto;
 }
 
+/* In a narrow grove its words take two lines. */
+button.plant {
+  flex-shrink: 1;
+  margin-inline: 0.2rem;
+  height: auto;
+  white-space: normal;
+}
+
 button.plant:hover {
   background: var(--night);
   color: var(--gold);
