@@ -5,11 +5,15 @@ import ../rules/brood { Cycle, cycles_of, headcount }
 import ../rules/game { Year }
 import ../rules/plans { Plan }
 import ./brush { Pen, disc, label, line, mix, ring }
+import ./centuries { Label, Patch }
 import ./colors { color_of, dark_ink, pale_ink }
 import ./spiral { Spiral, center, inner_radius, size }
 
 pub const density = 2.0
 const paper = "#131f21"
+
+// The part of its room that the largest swarm's bead fills.
+const fullest_bead = 0.84
 
 // `marked` is the year that is pointed at, and every cycle but `featured` is dimmed.
 pub data Emphasis { marked: Int?, featured: Cycle?, followed: Plan? }
@@ -20,10 +24,18 @@ pub fn paint(pen: Pen, spiral: Spiral, history: [Year], forecast: [Year], emphas
   paint_track(pen, spiral, spiral.first, spiral.now, "rgb(240 192 104 / 0.4)")
   paint_track(pen, spiral, spiral.now, spiral.first + spiral.span, "rgb(169 181 172 / 0.18)")
   paint_hand(pen, spiral, history.size)
-  paint_milestones(pen, spiral)
-  for years in [history, forecast] {
+  shown = [history, forecast].map(years => in_view(spiral, years))
+  for years in shown {
     for year in years {
-      paint_year(pen, spiral, year, emphasis.featured, year.number <= history.size)
+      if not year.has_emergence() { paint_quiet_year(pen, spiral, year.number) }
+    }
+  }
+
+  paint_milestones(pen, spiral, shown)
+  for years in shown {
+    for year in years {
+      if not year.has_emergence() { continue }
+      paint_swarm(pen, spiral, year, emphasis.featured, year.number <= history.size)
     }
   }
 
@@ -64,17 +76,22 @@ fn paint_hand(pen: Pen, spiral: Spiral, year: Int) {
   label(pen, "{year}", center, center + 2.0)
 }
 
-fn paint_year(pen: Pen, spiral: Spiral, year: Year, featured: Cycle?, is_past: Bool) {
-  if not (spiral.first_year() <= year.number <= spiral.final_year()) { return }
+fn in_view(spiral: Spiral, years: [Year]) -> [Year] {
+  from = years.partition_point(year => year.number < spiral.first_year())
+  years[from..years.partition_point(year => year.number <= spiral.final_year())]
+}
+
+fn paint_quiet_year(pen: Pen, spiral: Spiral, year: Int) {
+  (x, y) = spiral.point_of(F64(year))
+  pen.fill_style = "rgb(169 181 172 / 0.4)"
+  disc(pen, x, y, min(spiral.room_at(F64(year)) * 0.2, 1.5))
+}
+
+fn paint_swarm(pen: Pen, spiral: Spiral, year: Year, featured: Cycle?, is_past: Bool) {
   (x, y) = spiral.point_of(F64(year.number))
   room = spiral.room_at(F64(year.number))
   swarms = year.summers.flat_map(summer => summer.emerged)
-  if swarms.is_empty() {
-    pen.fill_style = "rgb(169 181 172 / 0.4)"
-    return disc(pen, x, y, min(room * 0.2, 1.5))
-  }
-
-  radius = room * mix(0.5, 0.84, min(F64(headcount(swarms)) / 40_000.0, 1.0).sqrt())
+  radius = room * mix(0.5, fullest_bead, min(F64(headcount(swarms)) / 40_000.0, 1.0).sqrt())
   cycles = cycles_of(swarms)
   is_featured = featured is none or cycles.any(cycle => cycle == featured)
   pen.save()
@@ -83,12 +100,16 @@ fn paint_year(pen: Pen, spiral: Spiral, year: Year, featured: Cycle?, is_past: B
   paint_bead(pen, cycles, radius, is_past)
   if year.summers.any(summer => summer.is_collision()) {
     pen.stroke_style = "white"
-    pen.line_width = 0.6 + room * 0.12
-    ring(pen, 0.0, 0.0, radius + 0.6 + room * 0.16)
+    pen.line_width = ring_width(room)
+    ring(pen, 0.0, 0.0, radius + ring_gap(room))
   }
 
   pen.restore()
 }
+
+fn ring_width(room: F64) -> F64 { 0.6 + room * 0.12 }
+
+fn ring_gap(room: F64) -> F64 { 0.6 + room * 0.16 }
 
 // A year that is still to come is hollow.
 fn paint_bead(pen: Pen, cycles: [Cycle], radius: F64, is_past: Bool) {
@@ -121,20 +142,51 @@ fn paint_slice(pen: Pen, radius: F64, at: Int, of: Int) {
 }
 
 // Numbers every tenth year, or every hundredth if the turns are close together.
-fn paint_milestones(pen: Pen, spiral: Spiral) {
-  interval = if spiral.span < 300.0 { 10 } else { 100 }
-  pen.font = "italic 11px Palatino, 'Liberation Serif', serif"
+fn paint_milestones(pen: Pen, spiral: Spiral, shown: [[Year]]) {
   pen.fill_style = "#c5cfc6"
   pen.stroke_style = paper
   pen.line_width = 3
   pen.text_align = :center
   pen.text_baseline = :middle
-  for year in spiral.first_year()..=spiral.final_year() {
-    if year % interval != 0 { continue }
-    (x, y) = spiral.point_of(F64(year), outward: -spiral.pitch() / 2.0)
-    pen.stroke_text("{year}", x, y)
-    pen.fill_text("{year}", x, y)
+  if spiral.span < 300.0 {
+    pen.font = "italic 11px Palatino, 'Liberation Serif', serif"
+    for year in spiral.first_year()..=spiral.final_year() {
+      if year % 10 != 0 { continue }
+      (x, y) = spiral.point_of(F64(year), outward: -spiral.pitch() / 2.0)
+      paint_number(pen, year, x, y)
+    }
+  } else {
+    pen.font = centuries.font
+    for century in century_labels(spiral, shown) {
+      paint_number(pen, century.year, century.patch.x, century.patch.y + 0.5)
+    }
   }
+}
+
+fn paint_number(pen: Pen, year: Int, x: F64, y: F64) {
+  pen.stroke_text("{year}", x, y)
+  pen.fill_text("{year}", x, y)
+}
+
+// They keep clear of each bead at its largest, of any ring round it, and of this year's marker.
+fn century_labels(spiral: Spiral, shown: [[Year]]) -> List<Label> {
+  var taken = [square_at(spiral, spiral.now, spiral.room_at(spiral.now) + 5.0)].list()
+  for years in shown {
+    for year in years {
+      if not year.has_emergence() { continue }
+      room = spiral.room_at(F64(year.number))
+      is_ringed = year.summers.any(summer => summer.is_collision())
+      rim = if is_ringed { ring_gap(room) + ring_width(room) / 2.0 } else { 0.0 }
+      taken.push(square_at(spiral, F64(year.number), room * fullest_bead + rim))
+    }
+  }
+
+  centuries.labels(spiral, taken)
+}
+
+fn square_at(spiral: Spiral, year: F64, reach: F64) -> Patch {
+  (x, y) = spiral.point_of(year)
+  Patch { x, y, width: 2.0 * reach, height: 2.0 * reach }
 }
 
 // Four ticks, like a gunsight, so that it can't be taken for a collision's ring.

@@ -188,6 +188,33 @@ test "the spiral marks the two years of the plan that's followed, and the legend
   expect not has_diamond(tab, 7) and not has_square(tab, 21) and tab.count(css(".legend li")) == 3
 }
 
+// Where a year is among all 1,000, at fifty to a turn.
+fn far_place_of(year: Int) -> (F64, F64) {
+  (radius, angle) = (58.0 + 166.0 * F64(year - 1) / 999.0, tau * F64(year) / 50.0)
+  (240.0 + radius * angle.sin(), 240.0 - radius * angle.cos())
+}
+
+// Whether a line through that year's place crosses the pale ink of a label.
+fn is_labeled(tab: BrowserTab, year: Int) -> Bool {
+  (x, y) = far_place_of(year)
+  for step in -8..=8 {
+    color = color_in(tab, ".spiral", 480.0, x + F64(step), y)
+    if color.a == 255 and min(color.r, color.b) > 150 and color.g > color.r { return true }
+  }
+
+  false
+}
+
+test "on All 1,000, a century's label moves aside for a bead" {
+  set_time_limit(2m)
+  tab = open_saved(long_game_until(1000))
+  tab.click("See the calendar")
+  wait(3s)
+  expect is_labeled(tab, 800) and not is_labeled(tab, 900) and is_labeled(tab, 899)
+  (x, y) = far_place_of(900)
+  expect rgb(color_in(tab, ".spiral", 480.0, x, y)) == (0xff, 0x83, 0x47)
+}
+
 test "the legend says where to find a collision that's beyond the near years" {
   tab = open_saved(long_game_until(600))
   follow(tab, 6, place: 3)
