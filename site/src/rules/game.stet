@@ -247,6 +247,23 @@ pub proof fn turns_back(game: Game, year: Int) {
   passes_each_year(game.entries, game.forest.year, year)
 }
 
+// Take a game just as a swarm has come up, and play on in any way through quiet years, and into one
+// more. The previous swarm is then that one, and turning back to it gives that very game.
+pub proof fn returns_to_swarm(then: Game, now: Game, moves: [Entry]) {
+  require not is_quiet(then.this_year())
+  require every entry in then.entries { entry.year < then.year() }
+  require now.entries == then.entries + moves and now.year() > then.year()
+  require every entry in moves { entry.year >= then.year() }
+  require every year in now.history {
+    not (then.year() < year.number < now.year()) or is_quiet(year)
+  }
+
+  claim if now.previous_swarm() returns swarm { swarm == then.year() }
+  claim if replay(now.journal().turned_back_to(then.year())) returns found { found == then }
+
+  passes_each_year(now.entries, now.forest.year, then.forest.year)
+}
+
 fn Game.reach(edit self, year: Int) -> Bool {
   claim @entries == old @entries
   claim result == (@forest.year == year)

@@ -7,22 +7,25 @@ import ./keeper
 
 pub type Order = play | next_year | next_swarm | previous_swarm | put_back | undo | redo | help
 
-pub const all: List<Command<Order>> = [
-  Command { id: :play, label: "Play or pause", keys: "p" },
-  Command { id: :next_year, label: "Next year", keys: "n" },
-  Command { id: :next_swarm, label: "Next swarm", keys: "s" },
-  Command { id: :previous_swarm, label: "Previous swarm", keys: "b" },
-  Command { id: :put_back, label: "Put a twig back", keys: "escape" },
-  Command { id: :undo, label: "Undo", keys: "mod+z" },
-  Command { id: :redo, label: "Redo", keys: "mod+shift+z" },
-  Command { id: :help, label: "How to play", keys: "?" },
-]
+// As a constant, a list this long leaves the claims in app.stet unproved.
+pub fn all() -> List<Command<Order>> {
+  [
+    Command { id: :play, label: "Play or pause", keys: "p" },
+    Command { id: :next_year, label: "Next year", keys: "n" },
+    Command { id: :next_swarm, label: "Next swarm", keys: "s" },
+    Command { id: :previous_swarm, label: "Previous swarm", keys: "b" },
+    Command { id: :put_back, label: "Put a twig back", keys: "escape" },
+    Command { id: :undo, label: "Undo", keys: "mod+z" },
+    Command { id: :redo, label: "Redo", keys: "mod+shift+z" },
+    Command { id: :help, label: "How to play", keys: "?" },
+  ]
+}
 
 pub var shows_help = false
 var listener = shortcuts.Listener()
 
 pub fn press(key: KeyEvent) {
-  order = @listener.press(key, all) else return
+  order = @listener.press(key, all()) else return
   if key.repeat and not may_repeat(order) { return }
   match order {
     :play => clock.toggle()

@@ -57,7 +57,7 @@ pub view Help() {
     </div>
     <details>
       <summary>"Keyboard shortcuts"</summary>
-      <shortcuts.Sheet commands={commands.all}/>
+      <shortcuts.Sheet commands={commands.all()}/>
     </details>
     <footer>
       <button class="primary" on.click={commands.close_help()}>"Back to the forest"</button>

@@ -61,7 +61,7 @@ test "no shortcut that's held down takes the years past any kind of news" {
 
   // These years have a new hybrid, a last chance and a fallen wood. One key goes the other way.
   (news_year, earlier_swarm) = each((7, 5), (19, 17), (90, 86))
-  letters = commands.all.filter(command => command.keys.size == 1 and command.id != :help)
+  letters = commands.all().filter(command => command.keys.size == 1 and command.id != :help)
   tab = open_saved(Journal { year: news_year - 1 })
   command = letters[each(0..letters.size)]
   hold(tab, command.keys)
