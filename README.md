@@ -131,6 +131,8 @@ Nothing is left to chance, so the forecast, which sees 140 years ahead, is exact
   Undo brings the game back.
 - The strip may scroll if it has several pieces of news, above all on a phone. "Time to carry" comes
   first.
+- On a phone, "Previous swarm" is with Undo at the top of the page, since the bottom bar is full.
+- In a busy forest, the first few centuries have no room for their labels on "All 1,000".
 - A plan's collision can be beyond the spiral's near years. The legend then gives its year, and "All
   1,000" shows its mark.
 
@@ -206,6 +208,16 @@ These claims are in site/src/app.stet, and cover every button and key. The last 
 - The journal that's turned back has first been kept for Undo, just as it was. That it's the
   journal of the game on show, and that Undo then brings it back, is only tested.
 
+**The previous swarm**
+
+- The year that's found for it is an earlier one in which a brood came up, and every year between
+  that and this one was quiet. None is found only if there's no such year.
+- Take a game just as a swarm has come up, and make any moves in it and in the quiet years after. In
+  any of those years, or the next swarm's, that swarm's year is the one that's found, and turning
+  back to it gives that very game.
+- That the button and B turn back to the year that's found, and find it again after a question, is
+  only tested. The claims about turning back, above, cover them too.
+
 **What the keeper is told**
 
 Each of these is proved of a function, for whatever it's given. That the page gives it the right
@@ -240,6 +252,11 @@ forecast, honors and lists of cycles, and puts its answer in the right words, is
   trials, in drawn games. The table of cycles is compared with a plain count.
 - That an ended game has no plans. The lists of plans are also compared with making every move in a
   whole game and watching, in six years of the long game and in drawn games.
+- That "Previous swarm" is disabled in year 1, stops the years, empties your hand, and goes back once
+  for a held key. Where it lands is also compared with copies of the game that were kept at each
+  swarm, all through the long game and in drawn games.
+- That the centuries' labels are clear of the beads, in five years of the long game and however the
+  spiral is wound. The room for a label is reckoned for a wide font, and isn't measured.
 - Saving the followed plan, dropping one that's broken, and showing the same one in every window.
 - The other five honors, which open honor the strip suggests, that it finds every pair of parents,
   that the welcome's meeting will come, and the year that a silent forest offers to turn back to.
