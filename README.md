@@ -213,7 +213,7 @@ These claims are in site/src/app.stet, and cover every button and key. The last 
 - The year that's found for it is an earlier one in which a brood came up, and every year between
   that and this one was quiet. None is found only if there's no such year.
 - Take a game just as a swarm has come up, and make any moves in it and in the quiet years after. In
-  any of those years, or the next swarm's, that swarm's year is the one that's found, and turning
+  any later year, up to the next swarm's, that swarm's year is the one that's found, and turning
   back to it gives that very game.
 - That the button and B turn back to the year that's found, and find it again after a question, is
   only tested. The claims about turning back, above, cover them too.
