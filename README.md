@@ -120,7 +120,8 @@ Nothing is left to chance, so the forecast, which sees 140 years ahead, is exact
 
 ## Limits
 
-- Undo doesn't outlast a reload, or a change that's made in another tab.
+- Undo doesn't outlast a reload, or a change that's made in another tab. It keeps the last 1,000
+  steps, and each move or turning back is one.
 - A browser that's killed may lose the last minute of play.
 - A browser has no lock on its storage, and its windows take a moment to hear of each other's saves.
   So a move can still be lost if it's made within a moment of another window's last year or move, as
@@ -138,8 +139,13 @@ Nothing is left to chance, so the forecast, which sees 140 years ahead, is exact
 
 ## What's proved
 
-These hold for every forest, whenever the call returns. That no call panics or runs for ever is only
-tested. The claims are in site/src/rules/, and the longer proofs in its proofs/.
+These hold for every forest. But, apart from those under "Turning back", they're proved of the game's
+rules, and not of the page around them. So it's only tested that a button, key or drag asks for the
+right thing, that the rules are given the game on show and its forecast, and that their answers are
+shown in the right words. It's also only tested that nothing crashes or hangs.
+
+The claims are in site/src/rules/, with the longer proofs in its proofs/. Those about the page are in
+site/src/app.stet, state/following.stet and views/guide.stet.
 
 **A year in a grove**
 
@@ -149,9 +155,9 @@ tested. The claims are in site/src/rules/, and the longer proofs in its proofs/.
 - The birds eat their appetite, or everything if there's less. Each brood loses its share of that to
   within one insect, and never more than it would have lost alone.
 - A flock that eats its fill grows by half, and none grows by more. One that eats nothing shrinks,
-  but never below 40. The exact number follows a formula that the claim repeats.
-- Every egg is dated with the year it's laid. Its cycle is one that comes from two broods, or one,
-  that came up in that grove that year and had survivors.
+  but never below 40.
+- Every egg is dated with the year it's laid. Its cycle comes from parents that came up in that grove
+  that year, and survived the birds.
 - Each cycle gets just the eggs that rule 5 gives it, rounded down, or none if that's under 100.
   Together they never outnumber the twigs. A brood that comes up alone breeds true, and a collision
   gives each hybrid from 2 to 19 whose part would fill a twig.
@@ -169,79 +175,75 @@ tested. The claims are in site/src/rules/, and the longer proofs in its proofs/.
 
 **The game**
 
-- The move that's asked for is the one that's made and written in the journal. Each year, the
-  history gains the summers that the groves really had, and keeps the earlier ones.
-- The years stop at 1,000 or when no brood is left, and no sooner.
+- Each move is written in the game's journal, which is what's saved, just as it was made. Each year,
+  the history gains the summers that the groves really had, and keeps the earlier ones.
+- The game ends in year 1,000 or when no brood is left, and no sooner.
 - Replaying a game's journal gives the very same game. A game can be turned back to any of its
   years, and then has the history up to that year and the moves from before it.
-- The JSON of a game's journal reads back as that journal, and one that couldn't have been played is
-  refused. This takes the browser's JSON parser on trust.
+- A saved journal reads back as it was, and one that couldn't have been played is refused. This takes
+  the browser's JSON parser on trust. That the page does save after each change is only tested.
 - The forecast has the next 140 years, or all that are left, and they're just the years that come if
   the keeper does nothing more.
 
 **Plans**
 
-- Every plan that's listed is one by rule 12. In any game that goes on to its year with its carry
-  and no other move, just the cycles that it names come up in that wood, and lay just those eggs.
-- The list has at most three, in the order of rule 13, and each has a collision of its own. Any plan
-  that's left off shares its collision with a listed one that's at least as good, or comes after
-  three that are listed. So the list is empty only if there's no plan. That the woods' order in the
-  valley is that of their names is only tested.
-- Given the forests before and after a change, a followed plan goes on just when it works in both
-  and the change is neither its carry nor a new forest. It's called off just when any other change
-  spoils it. Its carry is news in its year, and in no other. That the page asks this after every
-  change, and acts on the answer, is only tested.
-- What "Follow", "Stop following" and "Find a plan" call never saves a change to the game, and the
-  search can only read the forest. That the page shows the plans of the game on show, and in the
-  right words, is only tested.
+- Every listed plan meets rule 12, and comes true. Make its carry and no other move, and just the
+  cycles that it names come up in that wood and year, and lay as many of the wanted eggs as it says.
+- The list is the first three plans by rule 13, so no better one is left off. That the woods run
+  from A to F, which breaks the last tie, is only tested.
+- The list is empty only if there's no plan. Half a twig, or a carry that gives under 1,500 eggs, may
+  still breed the cycle, since rule 12 doesn't count those.
+- A followed plan ends quietly with its carry or a new forest. Any other change calls it off if it no
+  longer works, and otherwise leaves it. Its carry is news in its year, and in no other. That the
+  page checks the plan after every change is only tested.
+- Searching for plans can't change the forest. "Follow", "Stop following" and "Find a plan" never
+  save a change to it.
 
 **Turning back**
 
-These claims are in site/src/app.stet, and cover every button and key. The last two are about
-`Journal.turned_back_to`, which is the page's one way to turn back.
+These cover every button and key that turns back or starts a new forest, "Previous swarm" included.
+They don't cover Undo and Redo, which can drop moves without asking.
 
-- The page starts over only after a yes to a question. That the buttons for a new forest do start
-  over is only tested.
+- The page starts a new forest only after a yes to a question.
 - Turning back drops no move without a yes, either to a new forest or to a question that gave that
-  year and the number of moves that are then dropped. That it does turn back after a yes, and
-  doesn't ask when there's nothing to drop, is only tested.
-- The journal that's turned back has first been kept for Undo, just as it was. That it's the
-  journal of the game on show, and that Undo then brings it back, is only tested.
+  year and the number of moves that are then dropped.
+- Before a game is turned back, it's kept for Undo, just as it was.
+
+It's only tested that a yes does turn back or start over, that turning back doesn't ask when there's
+nothing to drop, and that Undo brings back the game that you left. Undo has its limits, above.
 
 **The previous swarm**
 
-- The year that's found for it is an earlier one in which a brood came up, and every year between
-  that and this one was quiet. None is found only if there's no such year.
-- Take a game just as a swarm has come up, and make any moves in it and in the quiet years after. In
-  any later year, up to the next swarm's, that swarm's year is the one that's found, and turning
-  back to it gives that very game.
-- That the button and B turn back to the year that's found, and find it again after a question, is
-  only tested. The claims about turning back, above, cover them too.
+- Its year is the latest before this one in which a brood came up, so it's never quiet and skips no
+  swarm. There's none only if no brood came up before this year.
+- Turning back to that year gives the very game that you had when the swarm came up, before any move
+  in that year.
+
+That the button and B go to that year, and check it again after a question, is only tested.
 
 **What the keeper is told**
 
-Each of these is proved of a function, for whatever it's given. That the page gives it the right
-forecast, honors and lists of cycles, and puts its answer in the right words, is only tested.
-
 - Until the game ends, the news names every cycle that has its last chance, either as that or as a
-  new hybrid, and never as both. It gives no other cycle a last chance.
-- Until then too, a cycle is called a new hybrid just when it has 1,500 new eggs, none of it came up
-  this year, and each grove has just as many of it as were laid there this year.
-- There's advice as long as some honor is neither earned nor on course, and it's about such an
-  honor. For a chorus of a cycle that the forest has, it's to wait for the eggs if the cycle will
-  lay again, and otherwise that it won't lay. Neither is said of any other cycle. A coming
-  collision's eggs are called the first just when the forest has never had their cycle.
-- The way to breed a cycle is the first listed collision that lays it, if there is one. Otherwise
-  it's parents that are alive and do make it, and it's out of reach only if no two do.
-- The list of collisions leaves none out and makes none up. Each names just the cycles that came up
-  in it, and just the others that were laid. That each is listed once, in order, is only tested.
+  new hybrid, and never as both. It gives no other cycle a last chance. That the years then stop is
+  only tested.
+- Until then too, a cycle is called a new hybrid just when it has at least 1,500 new eggs, none of it
+  came up this year, and each grove has just as many of it as were laid there this year.
+- There's advice as long as some honor is neither earned nor on course, and it's about such an honor.
+- The advice says to wait for a cycle's eggs only if the forest has it and it will lay again. It says
+  that a cycle won't lay again only if the forest has it and it won't. It calls a collision's eggs
+  the first just when the forest has never had their cycle.
+- The way to breed a cycle is the first coming collision that has it as a hybrid. If there's none,
+  it's living parents that do make it. It's called out of reach only if no two do.
+- The coming collisions leave none out and make none up, though the page shows only the first five.
+  Each names just the cycles that come up in it, and just the others that are laid. That each is
+  counted once, and in order, is only tested.
 - The table of cycles has every cycle that has come up, with all of its swarms and all that are
   alive now. Its years, and that it lists a cycle that has only been laid, are only tested.
-- An honor for one cycle's chorus is dated with a year in which 10,000 of it survive in one grove,
-  and has no date only if the history and the forecast have no such year. That it's the first such
-  year is only tested. An honor counts as earned just when its year has come, and such a chorus
-  that's in the history always does.
-- A wood offers to take the twig in hand just when it can be carried there.
+- An honor for one cycle's chorus is dated with a year, past or foreseen, in which 10,000 of it
+  survive in one grove. It has no date only if there's no such year, and it's earned just when such a
+  year has come. That the date is the first such year is only tested.
+- A wood offers to take the twig in hand just when it can be carried there. What it says would come
+  of the twig is only tested.
 
 ## What's only tested
 
