@@ -1,8 +1,10 @@
 import json
-import test_tabs { BrowserTab, css, wait }
-import ../rules/game { Journal }
+import test_tabs { BrowserTab, becomes_true, css, wait }
+import ../rules/game { Entry, Journal }
 import ../rules/long_game { long_game_until }
-import ./helpers { carry, expect_game, open_game, open_plans, open_saved, pass_years, plans_in }
+import ./helpers {
+  carry, expect_game, open_game, open_plans, open_saved, pass_years, plans_in, twigs_in, year_of,
+}
 
 with test_tabs
 
@@ -53,6 +55,55 @@ test "the 7s' plans follow the years, and a collision that's coming anyway is to
       == "In year 9, carry the 4s from Elm Ridge to Alder Hollow. The 3s and 4s meet there in year 13, and lay 9,314 eggs of the 7s."
   pass_years(tab, 12)
   expect remarks(tab) == [no_plan] and plans_in(tab).is_empty()
+}
+
+fn eggs_due(tab: BrowserTab) -> List<Text> { remarks(tab).filter(remark => remark != no_plan) }
+
+test "a cycle's next eggs are dated, whether they're its own or a collision's" {
+  set_time_limit(2m)
+  tab = open_game()
+  open_plans(tab, 11)
+  expect eggs_due(tab).is_empty()
+  open_plans(tab, 7)
+  expect eggs_due(tab) == ["Their first eggs will be laid in Alder Hollow in year 7."]
+  pass_years(tab, 6)
+  expect eggs_due(tab).is_empty()
+  carry(tab, 7, "Alder Hollow", "Chestnut Dell")
+  tab.click("Plans")
+  expect eggs_due(tab) == ["Their next eggs will be laid in Chestnut Dell in year 14."]
+  pass_years(tab, 7)
+  expect eggs_due(tab) == ["Their next eggs will be laid in Alder Hollow in year 19."]
+  pass_years(tab, 5)
+  expect eggs_due(tab) == ["Their next eggs will be laid in Chestnut Dell in year 21."]
+}
+
+test "the 3s' own eggs are dated, and not those of a later collision" {
+  tab = open_saved(Journal { year: 7, entries: [Entry { year: 7, deed: :carry(0, 4, 7, :all) }] })
+  open_plans(tab, 3)
+  expect eggs_due(tab) == ["Their next eggs will be laid in Alder Hollow in year 10."]
+}
+
+test "the next eggs are dated even with no plan, and no collision that lays them" {
+  tab = open_saved(Journal { year: 13 })
+  open_plans(tab, 3)
+  expect remarks(tab) == [no_plan, "Their next eggs will be laid in Alder Hollow in year 16."]
+}
+
+test "of two woods that have the next eggs in one year, the first from A to F is named" {
+  tab = open_saved(Journal { year: 3, entries: [Entry { year: 1, deed: :carry(4, 2, 4, :half) }] })
+  open_plans(tab, 4)
+  expect eggs_due(tab) == ["Their next eggs will be laid in Chestnut Dell in year 5."]
+  pass_years(tab, 2)
+  expect twigs_in(tab, 2).size == 1 and twigs_in(tab, 4).size == 1
+}
+
+test "the next eggs are dated while the years run" {
+  tab = open_game()
+  open_plans(tab, 5)
+  tab.click("Play")
+  expect tab.is_visible("Their next eggs will be laid in Beech Hill in year 6.")
+  expect becomes_true(5s, () => year_of(tab) == 6) and tab.is_visible("Pause")
+  expect tab.is_visible("Their next eggs will be laid in Beech Hill in year 11.")
 }
 
 test "the list follows a move, Undo and another window" {
