@@ -1,7 +1,7 @@
 import ./brood { Brood }
 import ./game { Game, replay }
 import ./grove { Summer }
-import ./helpers { Turn, eggs_in_twigs, play_long_game, play_turns }
+import ./helpers { Turn, eggs_in_twigs, play_long_game, play_turns, watch_for_eggs }
 import ./ledger { ledger_of }
 import ./long_game { long_game_until }
 
@@ -83,7 +83,7 @@ fn is_in_the_forest(game: Game, cycle: Cycle) -> Bool {
   game.forest.groves.any(grove => grove.broods.any(brood => brood.cycle == cycle))
 }
 
-// These two don't use the forecast. They let the years pass, and look in the twigs.
+// This doesn't use the forecast. It lets the years pass, and looks in the twigs.
 fn turns_out_to_lay_again(game: Game, cycle: Cycle) -> Bool {
   var forest = copy game.forest
   for _ in 0..min(cycle, 1000 - game.year()) {
@@ -92,18 +92,6 @@ fn turns_out_to_lay_again(game: Game, cycle: Cycle) -> Bool {
   }
 
   false
-}
-
-fn next_eggs(game: Game, cycle: Cycle) -> (Int, Int)? {
-  var forest = copy game.forest
-  while forest.year < 1000 {
-    _ = forest.pass_year()
-    site = forest.groves.find_where(grove => grove.twigs().any(twig => twig.cycle == cycle))
-      else continue
-    return (forest.year, site)
-  }
-
-  none
 }
 
 // It asks about every chorus, whichever one the strip would suggest.
@@ -121,7 +109,7 @@ fn expect_true_advice(game: Game) {
     expect (advice.hint is :breed_more(_)) == (is_here and not lays)
     if advice.hint is :breed(:await_birth(collision, is_first))
         | :breed_more(:await_birth(collision, is_first)) {
-      expect next_eggs(game, cycle) == (collision.year, collision.site)
+      expect watch_for_eggs(game, cycle) == (collision.year, collision.site)
       expect is_first == game.history.all(year => year.eggs_of(cycle) == 0)
     }
   }

@@ -9,6 +9,19 @@ pub fn eggs_in_twigs(forest: Forest, cycle: Cycle) -> Int {
   forest.groves.sum(grove => count_of_cycle(grove.twigs(), cycle))
 }
 
+// Lets the years pass, and gives the first year and grove that have a twig of the cycle.
+pub fn watch_for_eggs(game: Game, cycle: Cycle) -> (Int, Int)? {
+  var forest = copy game.forest
+  while forest.year < 1000 {
+    _ = forest.pass_year()
+    site = forest.groves.find_where(grove => grove.twigs().any(twig => twig.cycle == cycle))
+      else continue
+    return (forest.year, site)
+  }
+
+  none
+}
+
 // Some years pass, and then one of the forest's twigs is carried, if it can be.
 pub data Turn { years: u8, twig: u8, to: Site, share: Share }
 
@@ -24,7 +37,7 @@ fn Game.carry_some_twig(edit self, turn: Turn) {
 }
 
 // Plays these turns from a new forest, and checks the game each year and after each move.
-pub fn play_turns(turns: [Turn], check: fn(Game)) {
+pub fn play_turns(turns: [Turn], check: fn(Game)) -> ignorable Game {
   var game = Game()
   for turn in turns {
     for _ in 0..turn.years % 8 {
@@ -35,6 +48,8 @@ pub fn play_turns(turns: [Turn], check: fn(Game)) {
     game.carry_some_twig(turn)
     check(game)
   }
+
+  game
 }
 
 // Plays the game of a thousand years, and checks it in the same way.
