@@ -100,6 +100,10 @@ The first three are the brief's. The numbers, and the rest, are this page's own 
     window has meanwhile made a different year the previous swarm's. Holding B goes back only once.
 17. On "All 1,000", a century's label lies on its own turn of the spiral, within two years of its
     place and clear of every bead. It's left out if there's no such room.
+18. Plans dates a cycle's next eggs with the first year after this one, within the forecast, that has
+    any new eggs of it, whoever their parents are, and with the first wood from A to F that has them
+    then. It does so just when there's such a year, even while the years run. As in rule 11, they're
+    the "first" if the forest has never had that cycle.
 
 Nothing is left to chance, so the forecast, which sees 140 years ahead, is exact.
 
@@ -115,6 +119,8 @@ Nothing is left to chance, so the forecast, which sees 140 years ahead, is exact
   in that wood and year.
 - No better plan is left off the list, and you're told there's none only when there's none.
 - Looking at plans or following one never changes the forest or your moves.
+- When the page dates a cycle's next or first eggs and you do nothing, they're laid then and there,
+  and none of that cycle are laid sooner.
 - The forest's rules are fixed, so a save doesn't name them. Every later version must replay an old
   save as the same forest.
 
@@ -196,6 +202,9 @@ site/src/app.stet, state/following.stet and views/guide.stet.
 - A followed plan ends quietly with its carry or a new forest. Any other change calls it off if it no
   longer works, and otherwise leaves it. Its carry is news in its year, and in no other. That the
   page checks the plan after every change is only tested.
+- Plans dates a cycle's next eggs just when the forecast has any, and names the first wood that has
+  them. If you do nothing, they're laid then and there, and none of that cycle sooner. Whether it
+  calls them the "first" is only tested.
 - Searching for plans can't change the forest. "Follow", "Stop following" and "Find a plan" never
   save a change to it.
 
@@ -233,7 +242,8 @@ That the button and B go to that year, and check it again after a question, is o
   that a cycle won't lay again only if the forest has it and it won't. It calls a collision's eggs
   the first just when the forest has never had their cycle.
 - The way to breed a cycle is the first coming collision that has it as a hybrid. If there's none,
-  it's living parents that do make it. It's called out of reach only if no two do.
+  it's living parents that do make it. It's called out of reach only if no two do. That no eggs of
+  the cycle come sooner than the strip's collision is only tested.
 - The coming collisions leave none out and make none up, though the page shows only the first five.
   Each names just the cycles that come up in it, and just the others that are laid. That each is
   counted once, and in order, is only tested.

@@ -2,7 +2,7 @@
 import ./rules/brood { Cycle }
 import ./rules/forest { Site }
 import ./rules/game { last_year }
-import ./rules/outlook { Collision, Fate, years_foreseen }
+import ./rules/outlook { Collision, Fate, Laying, years_foreseen }
 import ./rules/plans { Carry }
 
 const grove_names: List<Text> = [
@@ -41,10 +41,10 @@ pub fn meeting(collision: Collision, own: Cycle) -> Text {
   "Meets the {others} in year {collision.year}{young}."
 }
 
-// A coming collision, as a keeper who wants one of its hybrids sees it.
-pub fn birth(collision: Collision, is_first: Bool) -> Text {
+// `is_first` means that the forest has never had the cycle.
+pub fn next_eggs(laying: Laying, is_first: Bool) -> Text {
   which = if is_first { "first" } else { "next" }
-  "Their {which} eggs will be laid in {grove_name(collision.site)} in year {collision.year}."
+  "Their {which} eggs will be laid in {grove_name(laying.site)} in year {laying.year}."
 }
 
 // Such as "the 4s from Alder Hollow to Beech Hill".

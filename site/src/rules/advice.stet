@@ -130,7 +130,7 @@ spec fn cannot_make(cycles: [Cycle], wanted: Cycle) -> Bool {
   }
 }
 
-pub fn how_to_breed(
+fn how_to_breed(
   wanted: Cycle,
   living: [Cycle],
   ever_had: [Cycle],

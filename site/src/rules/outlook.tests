@@ -1,7 +1,8 @@
 import ./game { Game, replay }
 import ./grove { Grove }
-import ./helpers { Turn, play_long_game, play_turns }
+import ./helpers { Turn, play_long_game, play_turns, watch_for_eggs }
 import ./long_game { long_game_until }
+import ./mating { every_cycle }
 
 fn game_in(year: Int) -> Game {
   var game = Game()
@@ -197,5 +198,20 @@ test "what each wood says of a twig in hand is what comes of hanging it there" {
         }
       }
     }
+  }
+}
+
+fn expect_true_layings(game: Game) {
+  foreseen = forecast(game.forest)
+  for cycle in every_cycle() {
+    seen = watch_for_eggs(game, cycle).map(((year, site)) => Laying { year, site })
+    is_in_sight = seen is some(laying) and laying.year <= game.year() + 140
+    expect next_laying(foreseen, cycle) == if is_in_sight { seen } else { none }
+  }
+}
+
+test "every cycle's next eggs are dated truly, to the end of a thousand years" {
+  for year in [1, 45, 300, 600, 861, 990, 999, 1000] {
+    expect_true_layings(replay(long_game_until(year)) else panic("the game can't be replayed"))
   }
 }

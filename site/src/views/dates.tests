@@ -1,12 +1,17 @@
 // Wherever the page dates a cycle's eggs, that's compared with letting the years pass and watching.
+import random
 import test_tabs { BrowserTab, css }
 import ../rules/brood { Cycle, cycles_of }
+import ../rules/forest { Site }
 import ../rules/game { Game }
+import ../rules/grove { Share }
 import ../rules/helpers as games { Turn, play_turns, watch_for_eggs }
 import ../words
 import ./helpers { open_plans, open_saved }
 
 with test_tabs
+
+const warning = "If you do nothing, those in the forest won't lay again. "
 
 fn true_date(game: Game, cycle: Cycle) -> List<Text> {
   (year, site) = watch_for_eggs(game, cycle) else return []
@@ -20,16 +25,21 @@ fn dates_in(tab: BrowserTab, part: Str) -> List<Text> {
   paragraphs.map(text => Text(text.strip_prefix(warning) else text))
 }
 
-const warning = "If you do nothing, those in the forest won't lay again. "
+// A page is slow to open, so there are only a few games. The rule is proved for all of them.
+test "eggs are laid just when and where the page says, and none of their cycle sooner" {
+  set_time_limit(2m)
+  seed = each(0..20)
+  var dice = random.new(seed)
+  turns = List.filled_by(seed, _ => Turn {
+    years: u8(dice.below(8)),
+    twig: u8(dice.below(256)),
+    to: Site(dice.below(6)),
+    share: if dice.below(2) == 0 { :all } else { :half },
+  })
 
-test "eggs are laid just when and where the page says, and none of their cycle sooner" (
-  turns: List<Turn>,
-  other: Cycle,
-) {
-  set_time_limit(3m)
-  game = play_turns(turns, _ => {})
-  if game.is_over() { return }
+  (game, other) = (play_turns(turns, _ => {}), Cycle(2 + dice.below(18)))
   tab = open_saved(game.journal())
+  if game.is_over() { tab.click("See the calendar") }
   living = cycles_of(game.forest.groves.flat_map(grove => grove.broods))
   for cycle in living + [other] {
     open_plans(tab, cycle)

@@ -2,6 +2,7 @@
 import ../rules/advice { Breeding, Hint, advise }
 import ../rules/brood { Cycle, cycles_of }
 import ../rules/honors { chorus_size }
+import ../rules/outlook { Laying }
 import ../state/hand
 import ../state/keeper
 import ../state/notebook
@@ -88,7 +89,9 @@ fn describe(hint: Hint) -> Text {
 
 fn describe_breeding(breeding: Breeding) -> Text {
   match breeding {
-    :await_birth(collision, is_first) => words.birth(collision, is_first)
+    // It's only awaited for a cycle that won't lay by itself, so no eggs come sooner.
+    :await_birth(collision, is_first) =>
+      words.next_eggs(Laying { year: collision.year, site: collision.site }, is_first)
     :cross(pairs) => {
       choices = pairs.first_items(3).map(((mother, father)) => "the {mother}s and {father}s")
       "Carry twigs so that {choices.join(", or ")} come up together."

@@ -1,5 +1,4 @@
 // The notebook's plans for breeding a cycle.
-import ../rules/advice { how_to_breed }
 import ../rules/brood { Cycle }
 import ../rules/intent { Intent }
 import ../rules/mating { every_cycle }
@@ -22,6 +21,7 @@ pub view Plans() {
   // A search in every year would slow the years down.
   if clock.is_running {
     <p class="muted">"Plans are listed when the years stop."</p>
+    <NextEggs cycle={notebook.wanted}/>
   } else {
     <Shortlist wanted={notebook.wanted}/>
   }
@@ -34,20 +34,22 @@ pub view Plans() {
 
 view Shortlist(wanted: Cycle) {
   live best = best_plans(keeper.game.forest, wanted)
-  live breeding =
-    how_to_breed(wanted, keeper.living, keeper.ever_had, outlook.collisions(keeper.forecast))
 
   <div class="verdict" role="status">
     if @best.is_empty() {
       <p>"No single carry in the next {years_to_carry} years makes them."</p>
     }
-    if @breeding is :await_birth(collision, is_first) {
-      <p class="muted">{words.birth(collision, is_first)}</p>
-    }
+    <NextEggs cycle={wanted}/>
   </div>
   <ol class="rows plans" aria-label="Plans for the {wanted}s">
     for plan in @best key (plan.year, plan.carry.to) { <Offer plan={plan}/> }
   </ol>
+}
+
+view NextEggs(cycle: Cycle) {
+  if outlook.next_laying(keeper.forecast, cycle) is some(laying) {
+    <p class="muted">{words.next_eggs(laying, not keeper.ever_had.has(cycle))}</p>
+  }
 }
 
 view Offer(plan: Plan) {
