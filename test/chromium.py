@@ -25,6 +25,11 @@ class Tab:
         self.session = self.send("Target.attachToTarget", flatten=True, **target)["sessionId"]
         self.send("Page.enable")
 
+        # Frames are slow to draw without a GPU, so the page gets few of them.
+        self.send("Page.addScriptToEvaluateOnNewDocument", source="""
+            requestAnimationFrame = draw => setTimeout(() => draw(performance.now()), 500)
+            cancelAnimationFrame = clearTimeout""")
+
     def send(self, method, **params):
         self.last_id += 1
         request = {"id": self.last_id, "method": method, "params": params}

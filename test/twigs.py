@@ -80,5 +80,38 @@ def eight_twigs_in_beech_hill(tab):
         assert cycles_in(tab, 1) == [2, 3, 4, 5, 7, 9, 11] and cycles_in(tab, 2) == [12]
 
 
+# After these moves, year 33 has twigs of all 18 cycles, which is as many as a grove can have.
+EVERY_CYCLE = """
+    1:plant:D 1:plant:F 1:half:5:B:F 5:half:4:E:D 5:all:4:E:F 6:half:5:F:A 7:all:7:A:B 11:half:5:F:E
+    11:half:5:E:C 14:half:7:B:C 14:all:7:B:E 14:all:7:C:D 14:half:7:E:C 14:half:7:C:F 14:half:7:F:C
+    16:half:5:F:D 19:all:4:A:E 19:half:7:A:E 21:half:5:B:F 21:half:2:E:A 25:all:2:C:B 25:half:2:B:A
+    29:half:4:D:C 29:half:4:F:B 30:half:3:D:F 30:half:3:D:C 30:half:3:D:B 30:all:3:B:E
+"""
+
+# Groves are narrowest at 320, 641 and 1101 px, just after the page's layout changes.
+WIDTHS = [320, 400, 640, 641, 800, 1101, 1280]
+
+
+def any_number_of_twigs(tab):
+    tab.open_saved(journal_of(33, EVERY_CYCLE))
+    twigs = [(cycle, site) for site in range(6) for cycle in cycles_in(tab, site)]
+    assert {cycle for cycle, _ in twigs} == set(range(2, 20))
+
+    # One grove gets so many of the longest cycles, whose twigs are widest, and another the rest.
+    for count in range(10):
+        site, other = count % 6, (count + 3) % 6
+        home = {cycle: site if cycle > 19 - count else other for cycle in range(2, 20)}
+        carries = [f"33:all:{cycle}:{'ABCDEF'[start]}:{'ABCDEF'[home[cycle]]}"
+                   for cycle, start in twigs if start != home[cycle]]
+        tab.open_saved(journal_of(33, EVERY_CYCLE + " ".join(carries)))
+        assert (len(cycles_in(tab, site)), len(cycles_in(tab, other))) == (count, 18 - count)
+        for at, width in enumerate(WIDTHS):
+            for font in [16, 20, 24]:
+                screen = (font, width, (count + at) % 2 == 0)
+                tab.set_screen(*screen)
+                assert not (lost := tab.run(OUT_OF_REACH)), (count, screen, lost)
+
+
 with open_tab() as tab:
+    any_number_of_twigs(tab)
     eight_twigs_in_beech_hill(tab)
