@@ -7,10 +7,10 @@ and keep the 11s, 13s, 17s and 19s singing while the woods grow old and fall aro
 It's a web page written in Stet, and drawn on 2D canvases. Stet's pages are experimental, and this
 one has been tried only in Chromium.
 
-    stet run --watch    # serves it at http://127.0.0.1:8080
-    stet test           # runs the tests, which need Chromium
-    stet prove          # proves the claims
-    stet release        # writes the site to site/dist
+    stet run --watch       # serves it at http://127.0.0.1:8080
+    stet test --scripts    # runs the tests, which need Chromium and Python
+    stet prove             # proves the claims
+    stet release           # writes the site to site/dist
 
 ## How to play
 
@@ -104,6 +104,8 @@ The first three are the brief's. The numbers, and the rest, are this page's own 
     any new eggs of it, whoever their parents are, and with the first wood from A to F that has them
     then. It does so just when there's such a year, even while the years run. As in rule 11, they're
     the "first" if the forest has never had that cycle.
+19. Twigs pile up from the ground, and hang down over the soil if they would cover their wood's
+    labels. They're smaller in a narrow or crowded grove, and more than ten don't give their counts.
 
 Nothing is left to chance, so the forecast, which sees 140 years ahead, is exact.
 
@@ -119,6 +121,8 @@ Nothing is left to chance, so the forecast, which sees 140 years ahead, is exact
   in that wood and year.
 - No better plan is left off the list, and you're told there's none only when there's none.
 - Looking at plans or following one never changes the forest or your moves.
+- Every twig that you could carry is within your reach, with any font from 16 to 24 px and at any
+  width from 320 px.
 - When the page dates a cycle's next or first eggs and you do nothing, they're laid then and there,
   and none of that cycle are laid sooner.
 - The forest's rules are fixed, so a save doesn't name them. Every later version must replay an old
@@ -269,6 +273,8 @@ That the button and B go to that year, and check it again after a question, is o
   swarm, all through the long game and in drawn games.
 - That the centuries' labels are clear of the beads, in five years of the long game and however the
   spiral is wound. The room for a label is reckoned for a wide font, and isn't measured.
+- That every twig is in reach. test/twigs.py tries from 1 to 18 in a grove, with three sizes of font
+  and at seven widths. It's a script, since a page test can't set the browser's font.
 - Saving the followed plan, dropping one that's broken, and showing the same one in every window.
 - The other five honors, which open honor the strip suggests, that it finds every pair of parents,
   that the welcome's meeting will come, and the year that a silent forest offers to turn back to.

@@ -86,6 +86,12 @@ main {
   border-top: 1px solid var(--rule);
 }
 
+/* A large font would otherwise push their buttons off a phone. */
+.collisions > li,
+.waiting > li {
+  flex-wrap: wrap;
+}
+
 .rows .place {
   flex: 0 0 7rem;
 }
@@ -152,6 +158,7 @@ main {
 
 .toolbar {
   display: flex;
+  flex-wrap: wrap;
   gap: 0.15rem;
 }
 

@@ -26,6 +26,14 @@ OUT_OF_REACH = """() => [...document.querySelectorAll('.twig')].filter(twig => {
     && [[0.5, 0.5], [0.1, 0.5], [0.9, 0.5], [0.5, 0.1], [0.5, 0.9]].every(isOnTop))
 }).map(twig => twig.ariaLabel)""".replace("SCROLL_TO", SCROLL_TO)
 
+# A phone zooms out on a page that's too wide for it, which shrinks the twigs and can spoil a drag.
+FITS = """width => document.documentElement.scrollWidth <= width
+  && [...document.querySelectorAll('.controls button')].map(button => button.getBoundingClientRect())
+    .every(box => box.left >= 0 && box.right <= width)"""
+
+PROSPECTS_FIT = """() => [...document.querySelectorAll('.prospect')].every(prospect =>
+  prospect.getBoundingClientRect().top >= prospect.closest('.plot').getBoundingClientRect().top)"""
+
 MATCHES = "selector => document.querySelector(selector) != null"
 
 
@@ -74,8 +82,10 @@ def eight_twigs_in_beech_hill(tab):
         tab.set_screen(*screen)
         assert cycles_in(tab, 1) == [2, 3, 4, 5, 7, 9, 11, 12]
         assert not (lost := tab.run(OUT_OF_REACH)), (screen, lost)
+        assert tab.run(FITS, screen[1]), screen
         for cycle in cycles_in(tab, 1):
             press(tab, cycle, 1)
+            assert tab.run(PROSPECTS_FIT), (screen, cycle)
         drag(tab, 12, 1, 2)
         assert cycles_in(tab, 1) == [2, 3, 4, 5, 7, 9, 11] and cycles_in(tab, 2) == [12]
 
@@ -110,6 +120,7 @@ def any_number_of_twigs(tab):
                 screen = (font, width, (count + at) % 2 == 0)
                 tab.set_screen(*screen)
                 assert not (lost := tab.run(OUT_OF_REACH)), (count, screen, lost)
+                assert tab.run(FITS, width), (count, screen)
 
 
 with open_tab() as tab:

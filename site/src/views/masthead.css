@@ -65,12 +65,14 @@ h1 {
     display: none;
   }
 
+  /* The bar has one row, so it grows with the browser's font only as far as the screen has room. */
   .controls {
+    --unit: min(1rem, 4.45vw);
     position: fixed;
     z-index: 7;
     inset: auto 0 0;
     flex-wrap: nowrap;
-    gap: 0.3rem;
+    gap: calc(0.3 * var(--unit));
     justify-content: center;
     padding: 0.5rem 0.3rem;
     border-top: 1px solid var(--rule);
@@ -79,8 +81,8 @@ h1 {
 
   .controls button {
     width: auto;
-    padding-inline: clamp(0.2rem, 5vw - 0.95rem, 0.7rem);
-    font-size: 0.88rem;
+    padding-inline: clamp(0.2 * var(--unit), 5vw - 0.95rem, 0.7rem);
+    font-size: calc(0.88 * var(--unit));
   }
 
   .play :global(svg) {
@@ -88,20 +90,21 @@ h1 {
   }
 
   .controls .play {
-    width: 3.4rem;
+    width: calc(3.4 * var(--unit));
   }
 }
 
 @media (width < 360px) {
   .controls {
-    gap: 0.2rem;
+    --unit: min(1rem, 5vw);
+    gap: calc(0.2 * var(--unit));
   }
 
   .controls button {
-    font-size: 0.78rem;
+    font-size: calc(0.78 * var(--unit));
   }
 
   .controls .play {
-    width: 2.9rem;
+    width: calc(2.9 * var(--unit));
   }
 }

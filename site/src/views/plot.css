@@ -1,15 +1,26 @@
+/* From the top, it has its labels, the sky, its twigs and the soil. */
 .plot {
   position: relative;
+  display: flex;
+  flex-direction: column;
+  container-type: size;
+}
+
+/* The soil gives way to twigs that have reached the labels, and those only once it's all gone. */
+.plot::after {
+  content: "";
+  flex: 0 10000 42%;
 }
 
 .plot + .plot {
   border-left: 1px solid rgb(255 240 210 / 0.07);
 }
 
-/* It covers the whole grove, so that a press anywhere opens the grove's notes. */
 .heading {
-  position: absolute;
-  inset: 0;
+  position: static;
+  flex: 0 1 auto;
+  min-height: 0;
+  margin-bottom: auto;
   justify-content: start;
   border-radius: 0;
   display: flex;
@@ -19,13 +30,21 @@
   padding: 0.55rem 0 0;
   text-align: center;
   text-shadow: 0 1px 3px rgb(0 0 0 / 0.6);
+  outline: none;
 }
 
-.heading:hover {
+/* It covers the whole grove, so that a press anywhere opens the grove's notes. */
+.heading::before {
+  content: "";
+  position: absolute;
+  inset: 0;
+}
+
+.heading:hover::before {
   background: rgb(255 240 210 / 0.04);
 }
 
-.heading[aria-pressed="true"] {
+.heading[aria-pressed="true"]::before {
   background: linear-gradient(transparent 70%, rgb(240 192 104 / 0.12));
   box-shadow: inset 0 -3px var(--gold);
 }
@@ -34,7 +53,8 @@
   color: var(--gold);
 }
 
-.heading:focus-visible {
+.heading:focus-visible::before {
+  outline: 2px solid var(--ring);
   outline-offset: -3px;
 }
 
@@ -57,11 +77,11 @@
 
 /* The twigs pile up from just above the ground. */
 .twigs {
-  position: absolute;
-  inset: auto 0 42%;
+  position: relative;
   display: flex;
+  flex: none;
   flex-wrap: wrap-reverse;
-  gap: 0.3rem;
+  gap: min(0.3rem, 5cqw);
   justify-content: center;
   pointer-events: none;
 }
@@ -106,14 +126,15 @@ button.plant:hover {
   background: rgb(255 240 200 / 0.1);
 }
 
+/* In a larger font it would spill into the wood above, and take the twigs that were meant for that. */
 .prospect {
   display: grid;
   flex: 1;
   gap: 0.2rem;
-  padding: 0.45rem;
+  padding: 0.53em;
   border-radius: 8px;
   background: rgb(12 21 23 / 0.9);
-  font-size: 0.85rem;
+  font-size: min(0.85rem, 14.5cqw);
   line-height: 1.25;
   text-align: center;
   white-space: normal;

@@ -1,15 +1,17 @@
+/* It grows with the browser's font only as far as its grove has room. */
 .twig {
   position: relative;
   z-index: 2;
   display: inline-flex;
-  gap: 0.15rem;
+  gap: 0.15em;
   align-items: center;
   width: auto;
   min-height: 0;
-  padding: 0.2rem 0.35rem;
-  border-radius: 0.9rem 0.25rem;
+  padding: 0.2em 0.35em;
+  border-radius: 0.9em 0.25em;
   box-shadow: 0 0 0 1.5px #1a1410, 0 3px 8px rgb(0 0 0 / 0.5);
   color: #1a1410;
+  font-size: min(1rem, 18cqw);
   line-height: 1.2;
   cursor: grab;
   pointer-events: auto;
@@ -17,35 +19,26 @@
 }
 
 .twig :global(svg) {
-  width: 0.8rem;
-  height: 0.8rem;
+  width: 0.8em;
+  height: 0.8em;
 }
 
 .twig b {
-  font-size: 1.1rem;
+  font-size: 1.1em;
 }
 
 .twig small {
   color: inherit;
-  font-size: 0.75rem;
+  font-size: 0.75em;
 }
 
-/* These are the narrowest groves, where full-sized twigs would go one to a row. */
-@media (width < 400px), (640px < width < 800px) {
-  .twig.crowded {
-    gap: 0.1rem;
-    justify-content: center;
-    min-width: 1.5rem;
-    padding: 0.2rem 0.15rem;
-  }
-
-  .twig.crowded b {
-    font-size: 0.92rem;
-  }
-
-  .twig.crowded small {
-    font-size: 0.68rem;
-  }
+/* Two go to a row, or three that have no counts. */
+.twig.crowded {
+  justify-content: center;
+  min-width: 24px;
+  min-height: 24px;
+  padding-inline: 0.25em;
+  font-size: min(1rem, 14cqw);
 }
 
 .twig:hover,
