@@ -40,14 +40,18 @@ test "turning back asks just when it would drop moves, and counts those of the c
 
   turn_back_to(tab, 1)
   expect tab.is_visible("Turn back to year 1?")
-  expect tab.is_visible("This drops 2 moves. Undo can bring them back, until you leave the page.")
+  expect tab.is_visible(
+    "This drops 2 moves. Undo can bring them back, until you leave the page or play in another window."
+  )
   tab.click("Cancel")
   tab.reload()
   expect_game(tab, 8, [far_oaks, sevens])
 
   turn_back_to(tab, 7)
   expect tab.is_visible("Turn back to year 7?")
-  expect tab.is_visible("This drops 1 move. Undo can bring it back, until you leave the page.")
+  expect tab.is_visible(
+    "This drops 1 move. Undo can bring it back, until you leave the page or play in another window."
+  )
   tab.click("Turn back")
   expect_game(tab, 7, [far_oaks])
   expect twigs_in(tab, 0).any(twig => twig.starts_with("7 ")) and twigs_in(tab, 2).is_empty()
@@ -150,4 +154,34 @@ test "however the years are turned back, Undo and Redo go between the very same 
   tab.click("See the calendar")
   tab.click("Redo")
   expect_game(tab, year, entries.filter(entry => entry.year < year))
+}
+
+test "the questions say that Undo lasts until another window plays, and it does" {
+  set_time_limit(2m)
+  first = open_game()
+  first.click("More")
+  first.click("Start a new forest")
+  expect first.is_visible(
+    "Undo can bring this one back, until you leave the page or play in another window."
+  )
+  first.click("Cancel")
+  pass_years(first, 6)
+  carry(first, 7, "Alder Hollow", "Chestnut Dell")
+  pass_years(first, 2)
+  first.press("b")
+  expect first.is_visible(
+    "This drops 1 move. Undo can bring it back, until you leave the page or play in another window."
+  )
+  first.click("Turn back")
+  second = open_game()
+  wait(200ms)
+  expect year_of(second) == 7
+  first.click("Undo")
+  expect_game(first, 9, [sevens])
+
+  first.click("Redo")
+  wait(200ms)
+  pass_years(second, 1)
+  wait(200ms)
+  expect year_of(first) == 8 and first.is_disabled("Undo")
 }
