@@ -34,6 +34,12 @@ spec fn warns_of(journal: Journal, year: Int, title: Str, detail: Str) -> Bool {
     or (title == "Start a new forest?" and year == 1)
 }
 
+// A question that offers Undo names both of the things that take it away.
+claim before dialog.confirm(_, detail) {
+  not detail.contains("Undo")
+    or detail.ends_with("until you leave the page or play in another window.")
+}
+
 // No journal is turned back until that very journal has been kept for Undo.
 claim before Journal.turned_back_to(journal, _) {
   History<Journal>.record(before: journal) returned _
