@@ -221,6 +221,7 @@ They don't cover Undo and Redo, which can drop moves without asking.
 - Turning back drops no move without a yes, either to a new forest or to a question that gave that
   year and the number of moves that are then dropped.
 - Before a game is turned back, it's kept for Undo, just as it was.
+- A question that offers Undo ends "until you leave the page or play in another window."
 
 It's only tested that a yes does turn back or start over, that turning back doesn't ask when there's
 nothing to drop, and that Undo brings back the game that you left. Undo has its limits, above.

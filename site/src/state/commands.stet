@@ -5,6 +5,8 @@ import ./clock
 import ./hand
 import ./keeper
 
+const while_undo_lasts = "until you leave the page or play in another window"
+
 pub type Order = play | next_year | next_swarm | previous_swarm | put_back | undo | redo | help
 
 // As a constant, a list this long leaves the claims in app.stet unproved.
@@ -61,7 +63,7 @@ pub action ask_to_start_over() {
   clock.pause()
   is_sure = await dialog.confirm(
     "Start a new forest?",
-    detail: "Undo can bring this one back, until you leave the page.",
+    detail: "Undo can bring this one back, {while_undo_lasts}.",
     accept: "Start over",
     is_destructive: true,
   )
@@ -105,7 +107,7 @@ fn agrees_to_drop(count: Int, year: Int) -> Bool {
   them = if count == 1 { "it" } else { "them" }
   await dialog.confirm(
     "Turn back to year {year}?",
-    detail: "This drops {count.with_noun("move")}. Undo can bring {them} back, until you leave the page.",
+    detail: "This drops {count.with_noun("move")}. Undo can bring {them} back, {while_undo_lasts}.",
     accept: "Turn back",
     is_destructive: true,
   )
