@@ -1,0 +1,49 @@
+// What can be seen of the news without scrolling the strip.
+import test_tabs { BrowserTab, css, open_blank_tab, wait }
+import ./helpers { follow, pass_years }
+
+with test_tabs
+
+fn open_on(is_touch: Bool) -> BrowserTab {
+  tab = open_blank_tab()
+  if is_touch { tab.add_touch_screen() }
+  tab.visit("/")
+  tab.set_frame_rate(5)
+  tab
+}
+
+fn expect_urgent_news_in_view(tab: BrowserTab) {
+  strip = tab.bounding_box(css(".guide"))
+  for part in [
+    css(".guide b", showing: "Time to carry"),
+    css(".guide b", showing: "Last chance"),
+    "Carry it",
+  ] {
+    box = tab.bounding_box(part)
+    expect strip.y <= box.y and box.y + box.height <= strip.y + strip.height
+    expect strip.x <= box.x and box.x + box.width <= strip.x + strip.width
+  }
+}
+
+test "a last chance comes next after the carry, and both are in view above a new hybrid" {
+  set_time_limit(2m)
+  is_touch = each(true, false)
+  tab = open_on(is_touch)
+  tab.click("Twig of 4s in Elm Ridge")
+  tab.click("Half")
+  tab.click("Hang it in Alder Hollow")
+  follow(tab, 11)
+  pass_years(tab, 6)
+  widths: List<Int> = if is_touch { [320, 768, 1133, 1180] } else { [1280] }
+  for width in widths {
+    tab.resize(width, 800)
+    wait(200ms)
+    expect_urgent_news_in_view(tab)
+  }
+
+  expect tab.texts(css(".guide b")) == [
+    "Time to carry the 7s from Alder Hollow to Elm Ridge.",
+    "Last chance for the 3s.",
+    "Hybrid 7s are in the twigs.",
+  ]
+}
