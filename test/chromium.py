@@ -1,4 +1,4 @@
-"""Drives the built page in Chromium, for what a page test can't set: the browser's font size."""
+"""Drives the built page in Chromium, for what a page test can't change: fonts, and the page's words."""
 import contextlib
 import functools
 import http.server

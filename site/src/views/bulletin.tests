@@ -1,5 +1,7 @@
 // What can be seen of the news without scrolling the strip.
+import json
 import test_tabs { BrowserTab, css, open_blank_tab, wait }
+import ../rules/game { Entry, Journal }
 import ./helpers { follow, pass_years }
 
 with test_tabs
@@ -46,4 +48,18 @@ test "a last chance comes next after the carry, and both are in view above a new
     "Last chance for the 3s.",
     "Hybrid 7s are in the twigs.",
   ]
+}
+
+test "fresh news is in view even if the strip had been scrolled" {
+  tab = open_on(true)
+  tab.resize(1133, 800)
+  entries = [Entry { year: 1, deed: :carry(4, 0, 4, :half) }]
+  tab.store(:local, "forest", json.encode(Journal { year: 7, entries }))
+  follow(tab, 11)
+  tab.scroll_by(css(".guide"), 0.0, 60.0)
+  wait(500ms)
+  expect tab.bounding_box("Carry it").y < tab.bounding_box(css(".guide")).y
+  follow(tab, 12)
+  expect tab.has_text(css(".guide"), "Time to carry the 7s from Alder Hollow to Beech Hill.")
+  expect_urgent_news_in_view(tab)
 }
