@@ -106,6 +106,10 @@ The first three are the brief's. The numbers, and the rest, are this page's own 
     the "first" if the forest has never had that cycle.
 19. Twigs pile up from the ground, and hang down over the soil if they would cover their wood's
     labels. They're smaller in a narrow or crowded grove, and more than ten don't give their counts.
+20. The news is in this order: "Time to carry", a last chance, hybrids, and fallen woods. At the usual
+    font and any width from 320 px, the bold words of the first two, and "Carry it", are in view
+    without scrolling. The strip goes back to its top when the news changes. Its height doesn't
+    follow its words, so the valley stays put under a drag.
 
 Nothing is left to chance, so the forecast, which sees 140 years ahead, is exact.
 
@@ -140,8 +144,7 @@ Nothing is left to chance, so the forecast, which sees 140 years ahead, is exact
   seconds of its being left, and none of 30 after 0.3 seconds.
 - If a question's yes opens right under the pointer, the second click of a double click answers it.
   Undo brings the game back.
-- The strip may scroll if it has several pieces of news, above all on a phone. "Time to carry" comes
-  first.
+- The strip may scroll if it has several pieces of news. Rule 20 says what stays in view.
 - On a phone, "Previous swarm" is with Undo at the top of the page, since the bottom bar is full.
 - In a busy forest, the first few centuries have no room for their labels on "All 1,000".
 - A plan's collision can be beyond the spiral's near years. The legend then gives its year, and "All
@@ -276,6 +279,7 @@ That the button and B go to that year, and check it again after a question, is o
   spiral is wound. The room for a label is reckoned for a wide font, and isn't measured.
 - That every twig is in reach. test/twigs.py tries from 1 to 18 in a grove, with three sizes of font
   and at seven widths. It's a script, since a page test can't set the browser's font.
+- That the carry and a last chance are in view. test/strip.py tries their longest words at 58 widths.
 - Saving the followed plan, dropping one that's broken, and showing the same one in every window.
 - The other five honors, which open honor the strip suggests, that it finds every pair of parents,
   that the welcome's meeting will come, and the year that a silent forest offers to turn back to.

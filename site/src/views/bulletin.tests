@@ -27,6 +27,15 @@ fn expect_urgent_news_in_view(tab: BrowserTab) {
   }
 }
 
+fn expect_valley_still_under_drag(tab: BrowserTab) {
+  tab.hover("Twig of 3s in Alder Hollow")
+  valley = tab.bounding_box(css(".valley"))
+  tab.pointer_down()
+  tab.point_at(css("#plot-0"), 20.0, 20.0)
+  expect tab.is_visible("Put it back") and tab.bounding_box(css(".valley")) == valley
+  tab.pointer_up()
+}
+
 test "a last chance comes next after the carry, and both are in view above a new hybrid" {
   set_time_limit(2m)
   is_touch = each(true, false)
@@ -41,6 +50,7 @@ test "a last chance comes next after the carry, and both are in view above a new
     tab.resize(width, 800)
     wait(200ms)
     expect_urgent_news_in_view(tab)
+    expect_valley_still_under_drag(tab)
   }
 
   expect tab.texts(css(".guide b")) == [

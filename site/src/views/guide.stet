@@ -1,4 +1,5 @@
 // The strip above the valley, which says what needs the keeper now.
+import browser
 import ../rules/advice { Breeding, Hint, advise }
 import ../rules/brood { Cycle, cycles_of }
 import ../rules/honors { chorus_size }
@@ -12,7 +13,11 @@ import ./carrying { Carrying }
 import ./ending
 
 pub view Guide() {
-  <div class="guide" class.urgent={hand.held is not none or not keeper.news.is_empty()}>
+  <div
+    class="guide"
+    class.urgent={hand.held is not none or not keeper.news.is_empty()}
+    on.mount={await show_news_from_top(element)}
+  >
     if keeper.game.is_over() {
       <p><b class="meeting">"{ending.verdict()}."</b></p>
       <ending.SecondChance/>
@@ -30,6 +35,15 @@ pub view Guide() {
       </div>
     }
   </div>
+}
+
+// Otherwise a strip that had been scrolled would hide the first of the next news.
+fn show_news_from_top(strip: HTMLDivElement) {
+  loop {
+    shown = (keeper.news, hand.held)
+    await until (keeper.news, hand.held) != shown
+    strip.scroll_top = 0.0
+  }
 }
 
 // The welcome promises this meeting, which a move in year 1 can call off.
@@ -104,7 +118,7 @@ fn describe_breeding(breeding: Breeding) -> Text {
 view Bulletin() {
   live news = keeper.news
 
-  // It comes first, so that its button is in view however much other news there is.
+  // The carry and a last chance come first, so they're in view however much other news there is.
   if @news.due is some(carry) {
     <div class="errand">
       <p><b class="meeting">"Time to carry {words.route(carry)}."</b></p>
@@ -112,16 +126,16 @@ view Bulletin() {
       <button class="small primary" on.click={keeper.perform(carry.deed())}>"Carry it"</button>
     </div>
   }
-  if not @news.newborn.is_empty() {
-    <p>
-      <b class="meeting">"Hybrid {words.listed(@news.newborn)} are in the twigs. "</b>
-      "Drag their twig to a quiet wood, away from the birds that their parents fed."
-    </p>
-  }
   if not @news.failing.is_empty() {
     <p>
       <b class="doomed">"Last chance for the {words.listed(@news.failing)}. "</b>
       "Carry a twig to a safer wood this year, or let them go."
+    </p>
+  }
+  if not @news.newborn.is_empty() {
+    <p>
+      <b class="meeting">"Hybrid {words.listed(@news.newborn)} are in the twigs. "</b>
+      "Drag their twig to a quiet wood, away from the birds that their parents fed."
     </p>
   }
   for site in @news.fallen {
