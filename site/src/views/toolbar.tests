@@ -2,7 +2,7 @@ import json
 import test_tabs { BrowserTab, css, wait }
 import ../rules/game { Entry, Journal }
 import ../rules/long_game { long_game_until }
-import ./helpers { carry, expect_game, open_game, pass_years, twigs_in, year_of }
+import ./helpers { carry, expect_game, open_game, open_saved, pass_years, twigs_in, year_of }
 
 with test_tabs
 
@@ -63,6 +63,54 @@ test "Undo and Redo go through several moves in order, and each stop is saved" {
   tab.click("Plant a wood in Dogwood Bend")
   expect_game(tab, 3, [planting, Entry { year: 3, deed: :plant(3) }])
   expect tab.is_disabled("Redo")
+}
+
+test "once a year has passed there's nothing to redo, by the button or its key" {
+  tab = open_game()
+  tab.click("Plant a wood in Dogwood Bend")
+  tab.click("Undo")
+  pass_years(tab, 5)
+  expect tab.is_disabled("Redo")
+  tab.press("ctrl+shift+z")
+  expect_game(tab, 6, [])
+  expect tab.texts(css(".acorns")) == ["2 acorns"]
+}
+
+test "turning back can't be redone once Play has run on" {
+  tab = open_game()
+  pass_years(tab, 8)
+  tab.press("b")
+  tab.click("Undo")
+  expect tab.is_enabled("Redo")
+  tab.click("Play")
+  wait(1s)
+  expect year_of(tab) > 9 and tab.is_disabled("Redo")
+}
+
+test "a passing year leaves Undo its steps, and what was undone before it doesn't come back" {
+  tab = open_game()
+  tab.click("Plant a wood in Dogwood Bend")
+  tab.click("Plant a wood in Far Oaks")
+  tab.click("Undo")
+  pass_years(tab, 1)
+  expect tab.is_disabled("Redo")
+  tab.click("Undo")
+  expect_game(tab, 1, [])
+  expect tab.texts(css(".acorns")) == ["2 acorns"]
+  tab.press("ctrl+shift+z")
+  expect_game(tab, 2, [Entry { year: 1, deed: :plant(3) }])
+  expect tab.texts(css(".acorns")) == ["1 acorn"] and tab.is_disabled("Redo")
+}
+
+test "a key that passes no year, since the game has ended, leaves Redo alone" {
+  tab = open_saved(Journal { year: 126 })
+  tab.click(css("dialog button", text: "Turn back to year 121"))
+  expect year_of(tab) == 121
+  tab.click("Undo")
+  tab.click("See the calendar")
+  for key in ["n", "p", "s"] { tab.press(key) }
+  tab.click("Redo")
+  expect_game(tab, 121, [])
 }
 
 test "a move that's refused leaves nothing to undo" {
