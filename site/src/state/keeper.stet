@@ -40,6 +40,9 @@ pub live can_redo = @steps.can_redo()
 // Whatever has just happened, the game that is shown is the one that was last given to be saved.
 tested claim saving.journal == @game.journal()
 
+// However the years came to pass, Redo can't take them away.
+tested claim if @arrived_at is not none { not @can_redo }
+
 // A year that has passed or can be foreseen.
 pub fn known_year(number: Int) -> Year? {
   if number <= @game.year() { return @game.history.get(number - 1) }
