@@ -110,6 +110,8 @@ The first three are the brief's. The numbers, and the rest, are this page's own 
     font and any width from 320 px, the bold words of the first two, and "Carry it", are in view
     without scrolling. The strip goes back to its top when the news changes. Its height doesn't
     follow its words, so the valley stays put under a drag.
+21. Once a year passes, by any button or key, there's nothing to redo until your next Undo. Undo keeps
+    its steps. No year passes in a game that has ended, so its keys leave Redo alone.
 
 Nothing is left to chance, so the forecast, which sees 140 years ahead, is exact.
 
@@ -119,6 +121,7 @@ Nothing is left to chance, so the forecast, which sees 140 years ahead, is exact
   change or reload the game.
 - Turning back never drops a move that you weren't asked about.
 - Undo brings back exactly the game that turning back left.
+- Redo never takes away a year that you've played since your last Undo.
 - "Previous swarm" never skips a swarm, and never lands on a quiet year. The forest that you land in
   is just the one that you had when that swarm came up.
 - A plan on show comes true: if you make its carry and no other move, exactly those eggs are laid,
@@ -227,7 +230,8 @@ They don't cover Undo and Redo, which can drop moves without asking.
 - A question that offers Undo ends "until you leave the page or play in another window."
 
 It's only tested that a yes does turn back or start over, that turning back doesn't ask when there's
-nothing to drop, and that Undo brings back the game that you left. Undo has its limits, above.
+nothing to drop, that Undo brings back the game that you left, and that a passing year empties Redo.
+Undo has its limits, above.
 
 **The previous swarm**
 
@@ -284,12 +288,14 @@ That the button and B go to that year, and check it again after a question, is o
 - The other five honors, which open honor the strip suggests, that it finds every pair of parents,
   that the welcome's meeting will come, and the year that a silent forest offers to turn back to.
 - Which journal the page saves, and which it brings back for Undo, Redo, turning back or another
-  tab. That a tab which has fallen behind leaves the newer save alone.
+  tab. That a tab which has fallen behind leaves the newer save alone. Undo and Redo are also
+  compared with two plain lists of games, in drawn runs of play.
 - The half second's wait at the news, and that the years stop when their window loses the focus. A
   test takes the focus by hiding the window, and none takes it from a window that stays in view.
 - After every event in a page test: that the game which is shown is the one that was given to be
-  saved, that a twig in hand is still in its grove while the years wait, and that the years aren't
-  running through news. These three aren't checked in the released page.
+  saved, that a twig in hand is still in its grove while the years wait, that the years aren't
+  running through news, and that a year which has just passed leaves nothing to redo. These four
+  aren't checked in the released page.
 - What the page shows, and its controls. Page tests read back its figures and lists, and sample the
   canvases' pixels.
 - One whole game, which earns every honor, ends with the same birds, broods and counts of swarms as

@@ -8,6 +8,7 @@ import ../rules/intent { Change }
 import ../rules/ledger { ledger_of }
 import ../rules/news { news_of }
 import ../rules/outlook
+import ../rules/steps as history { forget_undone }
 import ./clock
 import ./following
 import ./hand
@@ -60,7 +61,13 @@ pub fn pass_year() {
   hand.put_back()
   (before, earned_before) = (copy @game.forest, copy @earned)
   @game.pass_year()
-  @arrived_at = Clock.monotonic()
+
+  // No year passes in a game that has ended.
+  if @game.year() > before.year {
+    @arrived_at = Clock.monotonic()
+    forget_undone(edit @steps)
+  }
+
   note_progress(before, :other, earned_before)
 }
 
