@@ -152,6 +152,9 @@ Nothing is left to chance, so the forecast, which sees 140 years ahead, is exact
 - In a busy forest, the first few centuries have no room for their labels on "All 1,000".
 - A plan's collision can be beyond the spiral's near years. The legend then gives its year, and "All
   1,000" shows its mark.
+- The keys do nothing while "Cycle to breed" has the focus.
+- After the browser restarts its graphics, the pictures may be blank until the game changes.
+- A light high-contrast theme hides the spiral's collision rings.
 
 ## What's proved
 
@@ -276,6 +279,8 @@ That the button and B go to that year, and check it again after a question, is o
   trials, in drawn games. The table of cycles is compared with a plain count.
 - That an ended game has no plans. The lists of plans are also compared with making every move in a
   whole game and watching, in six years of the long game and in drawn games.
+- That each date of eggs on the page, in Plans or the strip, is the one that then comes true. They're
+  read back in 20 drawn games.
 - That "Previous swarm" is disabled in year 1, stops the years, empties your hand, and goes back once
   for a held key. Where it lands is also compared with copies of the game that were kept at each
   swarm, all through the long game and in drawn games.
@@ -306,9 +311,11 @@ No test listens to the sound.
 ## The code
 
 In site/src/, rules/ is the game, with no vars or views. state/ holds the vars, paint/ draws on the
-canvases, and views/ has the markup. A save is the journal of the keeper's moves, which is replayed,
-and that's why the rules mustn't change. One that can't be played is set aside. The followed plan is
-saved apart from it, as just the cycle and the carry.
+canvases, and views/ has the markup. The scripts in test/ drive the built page in Chromium.
+
+A save is the journal of the keeper's moves, which is replayed, and that's why the rules mustn't
+change. One that can't be played is set aside. The followed plan is saved apart from it, as just the
+cycle and the carry.
 
 The search for plans runs on the page's own thread. In Chromium on a desktop it took under 50 ms,
 in forests with up to 98 twigs in 20 years, which were the busiest that a greedy player could make.
