@@ -109,7 +109,7 @@ def connect_pipes():
 @contextlib.contextmanager
 def open_tab():
     handler = functools.partial(QuietHandler, directory=os.environ["SITE"])
-    server = http.server.ThreadingHTTPServer(("127.0.0.1", int(os.environ["PORT"])), handler)
+    server = http.server.ThreadingHTTPServer(("127.0.0.1", 0), handler)
     program = os.environ.get("CHROME_PATH") or shutil.which("chromium")
     assert program, "Chromium isn't on PATH, and CHROME_PATH isn't set"
     with server, tempfile.TemporaryDirectory(ignore_cleanup_errors=True) as profile:
