@@ -33,8 +33,11 @@ const moves = """
   """
 
 pub fn long_game_until(year: Int) -> Journal {
-  Journal { year: 1000, entries: moves.words().list().map(entry_of) }.turned_back_to(year)
+  Journal { year: 1000, entries: entries_of(moves) }.turned_back_to(year)
 }
+
+// Reads moves that are written as those above are.
+pub fn entries_of(written: Str) -> List<Entry> { written.words().list().map(entry_of) }
 
 fn entry_of(move: Str) -> Entry {
   parts = move.split(':').list()

@@ -1,5 +1,6 @@
 import math { tau }
 import test_tabs { BrowserTab, TestColor, css, wait }
+import ../rules/game { Journal }
 import ../rules/long_game { long_game_until }
 import ./helpers { carry, color_in, follow, open_game, open_saved, pass_years, rgb, year_of }
 
@@ -105,6 +106,18 @@ test "later in the game, those keys keep to the years shown, and don't scroll th
   }
 }
 
+test "the forecast ends 140 years ahead, but a year beyond it can still be run to" {
+  tab = open_game()
+  tab.click("All 1,000")
+  for _ in 0..14 { tab.press_in(css(".spiral"), "pageup") }
+  expect tab.texts(css(".foresight h2")) == ["Year 141 in 140 years"]
+  expect tab.texts(css(".foresight p")) == ["A quiet summer, with nothing above ground."]
+  expect tab.is_visible("Run to it")
+  expect year_chosen_by(tab, "right") == "142"
+  expect tab.texts(css(".foresight p")) == ["That is too far off to foresee."]
+  expect tab.is_visible("Run to it")
+}
+
 test "the list of collisions follows the keeper's moves, and runs to one" {
   tab = open_game()
   carry(tab, 5, "Beech Hill", "Elm Ridge")
@@ -157,6 +170,23 @@ test "collisions that don't fit in the list are counted" {
   // Six are coming at this point in the long game.
   tab = open_saved(long_game_until(22))
   expect tab.count(css(".collisions li")) == 5 and tab.is_visible("And 1 more after those.")
+}
+
+test "a collision that lays no hybrids says so" {
+  tab = open_saved(long_game_until(29))
+  expect tab.texts(css(".collisions li"))[4] == "Far Oaks 11 + 12 no hybrids Year 153"
+}
+
+test "with no collision in sight, the list says how to make one" {
+  tab = open_saved(Journal { year: 7 })
+  expect tab.texts(css(".foresight p"))
+    == ["None in sight. To make one, carry a twig to a grove that has another brood."]
+}
+
+test "once the game has ended, the list says that no more collisions will come" {
+  tab = open_saved(long_game_until(1000))
+  tab.click("See the calendar")
+  expect tab.texts(css(".foresight p")) == ["There are no more to come."]
 }
 
 // Half the side of the frame round a year, which is 3 more than the room for its bead.

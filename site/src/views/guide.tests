@@ -3,6 +3,7 @@ import test_tabs { BrowserTab, css, wait }
 import ../rules/brood { cycles_of }
 import ../rules/game { Entry, Game, Journal, replay }
 import ../rules/grove { Share }
+import ../rules/long_game { long_game_until }
 import ./helpers {
   carry, open_game, open_saved, pass_years, toggle_pause_for_news, twigs_in, year_of,
 }
@@ -89,6 +90,14 @@ test "turning on Pause for news stops the years in a last chance that they were 
   toggle_pause_for_news(tab)
   wait(2s)
   expect year_of(tab) == 13 and headlines(tab) == ["Last chance for the 7s."]
+}
+
+test "two woods that fall together are each in the news until they're replanted" {
+  tab = open_saved(long_game_until(221))
+  expect headlines(tab)
+    == ["The wood at Dogwood Bend has fallen.", "The wood at Far Oaks has fallen."]
+  tab.click("Plant a wood in Far Oaks")
+  expect headlines(tab) == ["The wood at Dogwood Bend has fallen."]
 }
 
 const warning = "If you do nothing, those in the forest won't lay again."

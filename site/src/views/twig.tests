@@ -1,5 +1,7 @@
 import test_tabs { BrowserTab, becomes_true, css, wait }
-import ./helpers { carry, open_game, pass_years, twigs_in }
+import ../rules/game { Journal }
+import ../rules/long_game { entries_of }
+import ./helpers { carry, open_game, open_saved, pass_years, twigs_in, year_of }
 
 with test_tabs
 
@@ -145,4 +147,41 @@ test "each twig is picked up whole, and one that is too small can't be halved" {
 
   tab.click(fives)
   expect twigs_in(tab, 1) == ["5 157"] and tab.is_disabled("Half")
+}
+
+test "the woods tell a far end, a harmful meeting and a fallen wood apart" {
+  tab = open_saved(Journal { year: 77, entries: entries_of("7:all:7:A:C") })
+  tab.click("Twig of 7s in Chestnut Dell")
+  expect tab.texts(css("#prospect-0 span")) == ["Lasts until year 133."]
+  expect tab.texts(css("#prospect-1 span"))
+    == ["Meets the 5s in year 91, making 2s and 12s.", "Eaten up in year 98.", "Bad for the 5s."]
+  expect tab.texts(css("#prospect-4 span")) == ["Finds no twigs in year 91."]
+}
+
+test "twigs show while the years run slowly, but at a faster pace only once they stop" {
+  pace = each("Slow", "Brisk")
+  tab = open_saved(Journal { year: 2 })
+  tab.click(pace)
+  tab.click("Play")
+  expect year_of(tab) == 3 and tab.is_visible("Pause")
+  expect if pace == "Slow" { twigs_in(tab, 0) == ["4 40k"] } else { tab.count(css(".twig")) == 0 }
+  tab.click("Pause")
+  expect year_of(tab) == 3 and twigs_in(tab, 0) == ["4 40k"]
+}
+
+// After these moves, year 33 has twigs of all 18 cycles. test/twigs.py plays the same game.
+const every_cycle_moves = """
+  1:plant:D 1:plant:F 1:half:5:B:F 5:half:4:E:D 5:all:4:E:F 6:half:5:F:A 7:all:7:A:B 11:half:5:F:E
+  11:half:5:E:C 14:half:7:B:C 14:all:7:B:E 14:all:7:C:D 14:half:7:E:C 14:half:7:C:F 14:half:7:F:C
+  16:half:5:F:D 19:all:4:A:E 19:half:7:A:E 21:half:5:B:F 21:half:2:E:A 25:all:2:C:B 25:half:2:B:A
+  29:half:4:D:C 29:half:4:F:B 30:half:3:D:F 30:half:3:D:C 30:half:3:D:B 30:all:3:B:E
+  """
+
+test "ten twigs in a grove give their counts, and eleven give only their cycles" {
+  tab = open_saved(Journal { year: 33, entries: entries_of(every_cycle_moves) })
+  for cycle in [19, 18] { carry(tab, cycle, "Elm Ridge", "Chestnut Dell") }
+  ten = twigs_in(tab, 2)
+  expect ten.size == 10 and ten.has("19 446") and ten.all(twig => twig.has(' '))
+  carry(tab, 17, "Elm Ridge", "Chestnut Dell")
+  expect twigs_in(tab, 2) == ten.map(twig => Text(twig.cut(' ').0)) + ["17"]
 }
