@@ -1,5 +1,4 @@
 // The game that is being played, and every way to change it.
-import extra/undo { History }
 import widgets/toasts
 import ../rules/forest { Forest }
 import ../rules/game { Deed, Game, Journal, Year, replay }
@@ -8,11 +7,11 @@ import ../rules/intent { Change }
 import ../rules/ledger { ledger_of }
 import ../rules/news { news_of }
 import ../rules/outlook
-import ../rules/steps as history { forget_undone }
 import ./clock
 import ./following
 import ./hand
 import ./saving
+import ./undoing
 
 // How long news is safe from a press that was made before it could be seen.
 const time_to_notice = 500ms
@@ -21,9 +20,6 @@ pub var game = game_of(saving.journal)
 
 // This goes up at every change, which is cheaper for a picture to watch than the game itself.
 pub var revision = 0
-
-// The journal as it was before each thing that the keeper did. Letting time pass isn't a step.
-var steps = History<Journal>.new()
 
 // When the years passed into this one. It's none after a reload, a move, Undo or the like.
 var arrived_at: MonotonicTime? = none
@@ -35,14 +31,9 @@ pub live ever_had = @ledger.map(lineage => lineage.cycle)
 pub live standings = honors.standings(@game, @forecast)
 pub live earned = @standings.filter(standing => standing.is_earned).map(standing => standing.honor)
 pub live news = news_of(@game, @forecast, planned: following.plan?.carry)
-pub live can_undo = @steps.can_undo()
-pub live can_redo = @steps.can_redo()
 
 // Whatever has just happened, the game that is shown is the one that was last given to be saved.
 tested claim saving.journal == @game.journal()
-
-// However the years came to pass, Redo can't take them away.
-tested claim if @arrived_at is not none { not @can_redo }
 
 // A year that has passed or can be foreseen.
 pub fn known_year(number: Int) -> Year? {
@@ -65,7 +56,7 @@ pub fn pass_year() {
   // No year passes in a game that has ended.
   if @game.year() > before.year {
     @arrived_at = Clock.monotonic()
-    forget_undone(edit @steps)
+    undoing.forget_undone()
   }
 
   note_progress(before, :other, earned_before)
@@ -76,7 +67,7 @@ pub fn perform(deed: Deed) -> ignorable Bool {
   journal = @game.journal()
   (before, earned_before) = (copy @game.forest, copy @earned)
   @game.perform(deed) catch _ { return false }
-  @steps.record(journal)
+  undoing.record(journal)
   @arrived_at = none
   note_progress(before, :move(deed), earned_before)
   true
@@ -92,26 +83,24 @@ fn note_progress(before: Forest, change: Change, earned_before: [Honor]) {
 }
 
 pub fn turn_back_to(year: Int, change: Change = :other) {
-  @steps.record(@game.journal())
+  undoing.record(@game.journal())
   go_to(@game.journal().turned_back_to(year), change)
 }
 
 pub fn start_over() { turn_back_to(1, change: :new_forest) }
 
 pub fn undo() {
-  var journal = @game.journal()
-  if @steps.undo(edit journal) { go_to(journal, :other) }
+  if undoing.step_back(@game.journal()) is some(journal) { go_to(journal, :other) }
 }
 
 pub fn redo() {
-  var journal = @game.journal()
-  if @steps.redo(edit journal) { go_to(journal, :other) }
+  if undoing.step_forward(@game.journal()) is some(journal) { go_to(journal, :other) }
 }
 
 // Undo would now erase what was done in the other tab, so its steps are forgotten.
 pub fn follow_other_tab() {
   is_arrival = is_new_year(@game.journal(), saving.journal)
-  @steps.clear()
+  undoing.forget_all()
   show(saving.journal)
   following.read_again()
   if is_arrival { @arrived_at = Clock.monotonic() }

@@ -4,6 +4,7 @@ import widgets/menus
 import ../state/clock
 import ../state/commands
 import ../state/keeper
+import ../state/undoing
 import ./song { SoundButton }
 
 pub view Toolbar() {
@@ -21,7 +22,7 @@ pub view Toolbar() {
       class="ghost icon"
       aria-label="Undo"
       data-tip="Undo your last move"
-      disabled={not keeper.can_undo}
+      disabled={not undoing.can_undo}
       on.click={keeper.undo()}
     >
       <Icon name={icons.undo_2}/>
@@ -30,7 +31,7 @@ pub view Toolbar() {
       class="ghost icon"
       aria-label="Redo"
       data-tip="Redo"
-      disabled={not keeper.can_redo}
+      disabled={not undoing.can_redo}
       on.click={keeper.redo()}
     >
       <Icon name={icons.redo_2}/>
