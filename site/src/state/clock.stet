@@ -1,6 +1,7 @@
 // Lets the years run by themselves.
 import ../rules/game { last_year }
 import ./keeper
+import ./pausing
 
 pub table Pace | label: Str | years_a_second: F64 {
   slow         | "Slow"     | 1.5
@@ -9,7 +10,6 @@ pub table Pace | label: Str | years_a_second: F64 {
 }
 
 pub var pace = Pace.slow
-pub var pauses_for_news = true
 
 // The years are either running freely at the chosen pace, or hurrying to a certain one.
 type Run = playing | hurrying_to(Int)
@@ -18,10 +18,6 @@ var run: Run? = none
 
 pub live is_running = @run is not none
 pub live speed = if @run is some(:hurrying_to(_)) { Pace.swift } else { @pace }
-pub live waits_for_news = @pauses_for_news and not keeper.news.is_empty()
-
-// Whatever has just happened, the years aren't left running in one that has news to stop for.
-tested claim if @is_running and @pauses_for_news { keeper.news.is_empty() }
 
 pub fn pause() { @run = none }
 
@@ -29,8 +25,9 @@ pub fn toggle() {
   if @is_running { pause() } else { start(:playing) }
 }
 
-pub fn hurry_to(year: Int) {
-  if year > keeper.game.year() { start(:hurrying_to(year)) }
+// Returns false if that year has come already, or the press is dropped.
+pub fn hurry_to(year: Int) -> ignorable Bool {
+  year > keeper.game.year() and start(:hurrying_to(year))
 }
 
 pub fn step() {
@@ -44,26 +41,18 @@ pub fn hurry_to_next_emergence() {
 
 pub fn choose_pace(chosen: Pace) { @pace = chosen }
 
-pub fn set_pauses_for_news(is_on: Bool) {
-  @pauses_for_news = is_on
-  pause_for_any_news()
-}
-
-pub fn pause_for_any_news() {
-  if @waits_for_news { pause() }
-}
-
 // The first year passes at once, so that a press is always answered.
-fn start(chosen: Run) {
+fn start(chosen: Run) -> ignorable Bool {
   @run = chosen
   tick()
 }
 
-fn tick() {
-  keeper.pass_year()
+fn tick() -> ignorable Bool {
+  is_accepted = keeper.pass_year()
   has_arrived = @run is some(:hurrying_to(year)) and keeper.game.year() >= year
   if has_arrived or keeper.game.is_over() { pause() }
-  pause_for_any_news()
+  pausing.stop_for_any_news()
+  is_accepted
 }
 
 // It goes by frames, so the forest waits while its tab is hidden.

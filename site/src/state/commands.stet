@@ -4,6 +4,7 @@ import widgets/shortcuts { Command }
 import ./clock
 import ./hand
 import ./keeper
+import ./pausing
 
 const while_undo_lasts = "until you leave the page or play in another window"
 
@@ -45,7 +46,7 @@ pub fn press(key: KeyEvent) {
 fn may_repeat(order: Order) -> Bool {
   match order {
     :play | :previous_swarm => false
-    :next_year | :next_swarm => not clock.waits_for_news
+    :next_year | :next_swarm => not pausing.has_news_to_stop_for
     :put_back | :undo | :redo | :help => true
   }
 }

@@ -3,11 +3,11 @@ import storage
 import widgets/toasts
 import ../rules/forest { Forest }
 import ../rules/intent { Change, Intent }
-import ./clock
 import ./keeper
+import ./pausing
 import ./saving
 
-live slot = storage.slot<Intent?>("plan", none, on.outside_change: clock.pause_for_any_news())
+live slot = storage.slot<Intent?>("plan", none, on.outside_change: pausing.stop_for_any_news())
 
 // It's none as soon as the saved one doesn't work, even if another window has yet to say so.
 pub live plan = if @slot.value is some(intent) { intent.plan_in(keeper.game.forest) } else { none }

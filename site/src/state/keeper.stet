@@ -10,19 +10,14 @@ import ../rules/outlook
 import ./clock
 import ./following
 import ./hand
+import ./pausing
 import ./saving
 import ./undoing
-
-// How long news is safe from a press that was made before it could be seen.
-const time_to_notice = 500ms
 
 pub var game = game_of(saving.journal)
 
 // This goes up at every change, which is cheaper for a picture to watch than the game itself.
 pub var revision = 0
-
-// When the years passed into this one. It's none after a reload, a move, Undo or the like.
-var arrived_at: MonotonicTime? = none
 
 pub live forecast = outlook.forecast(@game.forest)
 pub live ledger = ledger_of(@game)
@@ -41,25 +36,20 @@ pub fn known_year(number: Int) -> Year? {
   @forecast.get(number - @game.year() - 1)
 }
 
-pub fn is_news_too_fresh() -> Bool {
-  arrival = @arrived_at else return false
-  clock.waits_for_news and Clock.monotonic() - arrival < time_to_notice
-}
-
-// Every button and key passes the years through this, so none can pass news that's too fresh.
-pub fn pass_year() {
-  if is_news_too_fresh() { return }
+// Returns false if the press is dropped for the wait at the news. Every button and key passes the
+// years through this, so none can get around that.
+pub fn pass_year() -> ignorable Bool {
+  if pausing.is_waiting() { return false }
   hand.put_back()
   (before, earned_before) = (copy @game.forest, copy @earned)
   @game.pass_year()
 
   // No year passes in a game that has ended.
-  if @game.year() > before.year {
-    @arrived_at = Clock.monotonic()
-    undoing.forget_undone()
-  }
-
+  is_new_year = @game.year() > before.year
+  if is_new_year { undoing.forget_undone() }
+  pausing.note_change(is_new_year)
   note_progress(before, :other, earned_before)
+  true
 }
 
 // Returns false if the rules refuse it.
@@ -68,7 +58,7 @@ pub fn perform(deed: Deed) -> ignorable Bool {
   (before, earned_before) = (copy @game.forest, copy @earned)
   @game.perform(deed) catch _ { return false }
   undoing.record(journal)
-  @arrived_at = none
+  pausing.note_change(false)
   note_progress(before, :move(deed), earned_before)
   true
 }
@@ -99,15 +89,15 @@ pub fn redo() {
 
 // Undo would now erase what was done in the other tab, so its steps are forgotten.
 pub fn follow_other_tab() {
-  is_arrival = is_new_year(@game.journal(), saving.journal)
+  is_new_year = has_let_year_pass(@game.journal(), saving.journal)
   undoing.forget_all()
   show(saving.journal)
   following.read_again()
-  if is_arrival { @arrived_at = Clock.monotonic() }
+  pausing.note_change(is_new_year)
 }
 
 // Whether the other tab last let a year pass, and didn't make a move, undo one or turn back.
-fn is_new_year(shown: Journal, latest: Journal) -> Bool {
+fn has_let_year_pass(shown: Journal, latest: Journal) -> Bool {
   latest.year >= shown.year
     and (shown.entries + latest.entries).all(entry => entry.year < latest.year)
 }
@@ -122,7 +112,7 @@ fn show(journal: Journal) {
   clock.pause()
   hand.put_back()
   @game = game_of(journal)
-  @arrived_at = none
+  pausing.note_change(false)
   @revision += 1
 }
 

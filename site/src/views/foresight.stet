@@ -71,9 +71,7 @@ view MarkedYear(number: Int) {
 
   fn run_there() {
     // A press that's dropped leaves the year chosen, to be pressed again.
-    if keeper.is_news_too_fresh() { return }
-    clock.hurry_to(number)
-    almanac.unpin()
+    if clock.hurry_to(number) { almanac.unpin() }
   }
 
   fn turn_back() {

@@ -1,9 +1,9 @@
 // The controls that don't let the years pass.
 import icons { Icon }
 import widgets/menus
-import ../state/clock
 import ../state/commands
 import ../state/keeper
+import ../state/pausing
 import ../state/undoing
 import ./song { SoundButton }
 
@@ -47,10 +47,7 @@ pub view Toolbar() {
     <SoundButton/>
     <menus.Menu class="ghost icon" aria-label="More">
       view label() { <Icon name={icons.ellipsis}/> }
-      <menus.CheckboxItem
-        checked={clock.pauses_for_news}
-        on.click={clock.set_pauses_for_news(not clock.pauses_for_news)}
-      >
+      <menus.CheckboxItem checked={pausing.is_on} on.click={pausing.toggle()}>
         "Pause for news"
       </menus.CheckboxItem>
       <menus.MenuItem on.click={commands.ask_to_start_over()}>"Start a new forest"</menus.MenuItem>
