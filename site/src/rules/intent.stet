@@ -14,8 +14,8 @@ pub fn Intent.of(plan: Plan) -> Intent { Intent { wanted: plan.wanted, carry: pl
 
 pub fn Intent.plan_in(self, forest: Forest) -> Plan? { judge(forest, @wanted, @carry) }
 
-// `other` is a passing year, Undo, Redo or turning back.
-pub type Change = move(Deed) | new_forest | other
+// How a game came to change. A `revisit` is Undo, Redo or turning back.
+pub type Change = passing_year | move(Deed) | revisit | new_forest
 
 pub type Outcome = goes_on | ends_quietly | is_off
 

@@ -1,5 +1,4 @@
 // The game that is being played, and every way to change it.
-import widgets/toasts
 import ../rules/forest { Forest }
 import ../rules/game { Deed, Game, Journal, Year, replay }
 import ../rules/honors { Honor }
@@ -7,6 +6,7 @@ import ../rules/intent { Change }
 import ../rules/ledger { ledger_of }
 import ../rules/news { news_of }
 import ../rules/outlook
+import ./awards
 import ./clock
 import ./following
 import ./hand
@@ -41,38 +41,22 @@ pub fn known_year(number: Int) -> Year? {
 pub fn pass_year() -> ignorable Bool {
   if pausing.is_waiting() { return false }
   hand.put_back()
-  (before, earned_before) = (copy @game.forest, copy @earned)
+  before = snapshot()
   @game.pass_year()
-
-  // No year passes in a game that has ended.
-  is_new_year = @game.year() > before.year
-  if is_new_year { undoing.forget_undone() }
-  pausing.note_change(is_new_year)
-  note_progress(before, :other, earned_before)
+  finish(:passing_year, before)
   true
 }
 
 // Returns false if the rules refuse it.
 pub fn perform(deed: Deed) -> ignorable Bool {
-  journal = @game.journal()
-  (before, earned_before) = (copy @game.forest, copy @earned)
+  (journal, before) = (@game.journal(), snapshot())
   @game.perform(deed) catch _ { return false }
   undoing.record(journal)
-  pausing.note_change(false)
-  note_progress(before, :move(deed), earned_before)
+  finish(:move(deed), before)
   true
 }
 
-fn note_progress(before: Forest, change: Change, earned_before: [Honor]) {
-  @revision += 1
-  if not saving.save(@game.journal()) { return follow_other_tab() }
-  following.review(before, change)
-  for honor in @earned {
-    if not earned_before.has(honor) { toasts.show("Honor earned: {honor.title}", kind: :success) }
-  }
-}
-
-pub fn turn_back_to(year: Int, change: Change = :other) {
+pub fn turn_back_to(year: Int, change: Change = :revisit) {
   undoing.record(@game.journal())
   go_to(@game.journal().turned_back_to(year), change)
 }
@@ -80,40 +64,48 @@ pub fn turn_back_to(year: Int, change: Change = :other) {
 pub fn start_over() { turn_back_to(1, change: :new_forest) }
 
 pub fn undo() {
-  if undoing.step_back(@game.journal()) is some(journal) { go_to(journal, :other) }
+  if undoing.step_back(@game.journal()) is some(journal) { go_to(journal, :revisit) }
 }
 
 pub fn redo() {
-  if undoing.step_forward(@game.journal()) is some(journal) { go_to(journal, :other) }
+  if undoing.step_forward(@game.journal()) is some(journal) { go_to(journal, :revisit) }
 }
 
-// Undo would now erase what was done in the other tab, so its steps are forgotten.
-pub fn follow_other_tab() {
-  is_new_year = has_let_year_pass(@game.journal(), saving.journal)
-  undoing.forget_all()
-  show(saving.journal)
-  following.read_again()
-  pausing.note_change(is_new_year)
-}
-
-// Whether the other tab last let a year pass, and didn't make a move, undo one or turn back.
-fn has_let_year_pass(shown: Journal, latest: Journal) -> Bool {
-  latest.year >= shown.year
-    and (shown.entries + latest.entries).all(entry => entry.year < latest.year)
+// Shows a change that another window has made, and has already seen through `finish`.
+pub fn show_saved_game() {
+  load(saving.journal)
+  @revision += 1
 }
 
 fn go_to(journal: Journal, change: Change) {
-  before = copy @game.forest
-  show(journal)
-  if saving.save(journal) { following.review(before, change) } else { follow_other_tab() }
+  before = snapshot()
+  load(journal)
+  finish(change, before)
 }
 
-fn show(journal: Journal) {
+// What a change is compared with, once it has been made.
+data Snapshot { forest: Forest, earned: List<Honor> }
+
+fn snapshot() -> Snapshot { Snapshot { forest: @game.forest, earned: @earned } }
+
+// Every change that's made in this window ends here.
+fn finish(change: Change, before: Snapshot) {
+  @revision += 1
+
+  // No year passes in a game that has ended, though a key can still ask for one.
+  is_new_year = change == :passing_year and @game.year() > before.forest.year
+  if is_new_year { undoing.forget_undone() }
+  pausing.note_change(is_new_year)
+
+  if not saving.save(@game.journal()) { return saving.catch_up() }
+  following.review(before.forest, change)
+  awards.announce(before.earned, change)
+}
+
+fn load(journal: Journal) {
   clock.pause()
   hand.put_back()
   @game = game_of(journal)
-  pausing.note_change(false)
-  @revision += 1
 }
 
 fn game_of(journal: Journal) -> Game {
