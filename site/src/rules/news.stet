@@ -13,7 +13,7 @@ pub data News {
   newborn: List<Cycle> = [],
   // Other cycles with eggs worth saving, that won't have as many again within their cycle if the
   // keeper does nothing more.
-  failing: List<Cycle> = [],
+  last_chances: List<Cycle> = [],
   // Woods that fell this year, and haven't been replanted.
   fallen: List<Site> = [],
   // The carry of the plan that's being followed, if this is its year.
@@ -49,13 +49,13 @@ pub fn news_of(game: Game, forecast: [Year], planned: Carry? = none) -> News {
   // No last chance goes by without a word.
   claim every cycle: Cycle {
     if not game.is_over() and has_last_chance(game, forecast, cycle) {
-      result.failing.has(cycle) or result.newborn.has(cycle)
+      result.last_chances.has(cycle) or result.newborn.has(cycle)
     }
   }
 
   // No alarm is false, and no cycle is named twice.
-  claim every cycle in result.failing { has_last_chance(game, forecast, cycle) }
-  claim every cycle in result.failing { not result.newborn.has(cycle) }
+  claim every cycle in result.last_chances { has_last_chance(game, forecast, cycle) }
+  claim every cycle in result.last_chances { not result.newborn.has(cycle) }
   claim every cycle: Cycle {
     result.newborn.has(cycle) == (not game.is_over() and is_new_hybrid(game, cycle))
   }
@@ -73,10 +73,10 @@ pub fn news_of(game: Game, forecast: [Year], planned: Carry? = none) -> News {
 
   laid = every_cycle().filter(cycle => game.this_year().eggs_of(cycle) >= worth_saving)
   newborn = laid.filter(cycle => is_newborn(game, cycle))
-  failing =
-    laid.filter(cycle => not newborn.has(cycle) and is_failing(game.year(), forecast, cycle))
+  last_chances =
+    laid.filter(cycle => not newborn.has(cycle) and runs_out(game.year(), forecast, cycle))
   due = if planned?.year == game.year() { planned } else { none }
-  News { newborn, failing, fallen, due }
+  News { newborn, last_chances, fallen, due }
 }
 
 fn came_up(year: Year, cycle: Cycle) -> Bool {
@@ -98,7 +98,7 @@ fn is_newborn(game: Game, cycle: Cycle) -> Bool {
 }
 
 // Every brood of a cycle comes up within that many years, so there's no need to look further.
-fn is_failing(this_year: Int, forecast: [Year], cycle: Cycle) -> Bool {
+fn runs_out(this_year: Int, forecast: [Year], cycle: Cycle) -> Bool {
   claim result == (this_year + cycle <= 1000 and falls_short(forecast, cycle))
 
   this_year + cycle <= last_year
@@ -112,8 +112,8 @@ fn has_just_fallen(game: Game, site: Site) -> Bool {
     and game.history[year - 2].summers[site].room > 0
 }
 
-// The latest year in which enough eggs were laid to start again from.
-pub fn last_chance(game: Game) -> Int? {
+// What a silent forest offers to turn back to: the latest year that had eggs worth saving.
+pub fn year_to_try_again(game: Game) -> Int? {
   game.history.last_where(
     year => every_cycle().any(cycle => year.eggs_of(cycle) >= worth_saving)
   )?.number

@@ -21,7 +21,7 @@ test "there's a warning in the last year in which a cycle can be saved" {
   game.wait_until(116)
   expect news_in(game).is_empty()
   game.wait_until(121)
-  expect news_in(game) == News { failing: [5] }
+  expect news_in(game) == News { last_chances: [5] }
   game.perform(:carry(1, 2, 5, :half))
   expect news_in(game).is_empty()
 }
@@ -53,7 +53,7 @@ fn game_with_late_sevens() -> Game {
 test "hybrids of a cycle that the forest already has can be its last chance" {
   game = game_with_late_sevens()
   expect count_of_cycle(game.forest.groves[4].twigs(), 7) == 9999
-  expect news_in(game) == News { failing: [7] }
+  expect news_in(game) == News { last_chances: [7] }
 }
 
 test "eggs that are saved at their last chance go on to lay" {
@@ -85,7 +85,7 @@ test "new hybrids get their warning once they have been carried, if they're stil
   // The sixteenth that stays in Chestnut Dell is too few to get past its birds.
   game.perform(:carry(0, 2, 7, :half))
   for _ in 0..3 { game.perform(:carry(2, 0, 7, :half)) }
-  expect news_in(game) == News { failing: [7] }
+  expect news_in(game) == News { last_chances: [7] }
 }
 
 // This doesn't use the forecast or the history. It lets the years pass, and looks in the twigs.
@@ -103,7 +103,7 @@ fn turns_out_to_be_last_chance(game: Game, cycle: Cycle) -> Bool {
 fn expect_true_warnings(game: Game) {
   news = news_in(game)
   lost = every_cycle().filter(cycle => turns_out_to_be_last_chance(game, cycle))
-  expect news.failing == lost.filter(cycle => not news.newborn.has(cycle))
+  expect news.last_chances == lost.filter(cycle => not news.newborn.has(cycle))
 }
 
 test "each year, and after each move, the warnings are of just the cycles that are then lost" (
@@ -154,5 +154,5 @@ test "a silent forest is turned back to its last 1,500 eggs, and not to a few th
   game.wait_until(126)
   expect eggs_in_twigs(game.forest, 5) == 512
   game.wait_until(131)
-  expect game.forest.is_silent() and last_chance(game) == 121
+  expect game.forest.is_silent() and year_to_try_again(game) == 121
 }

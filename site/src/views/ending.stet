@@ -55,7 +55,7 @@ view Totals() {
 }
 
 pub view SecondChance() {
-  if keeper.game.forest.is_silent() and news.last_chance(keeper.game) is some(year) {
+  if keeper.game.forest.is_silent() and news.year_to_try_again(keeper.game) is some(year) {
     <button class="primary" on.click={await commands.ask_to_turn_back(year)}>
       "Turn back to year {year}"
     </button>

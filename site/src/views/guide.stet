@@ -126,9 +126,9 @@ view Bulletin() {
       <button class="small primary" on.click={keeper.perform(carry.deed())}>"Carry it"</button>
     </div>
   }
-  if not @news.failing.is_empty() {
+  if not @news.last_chances.is_empty() {
     <p>
-      <b class="doomed">"Last chance for the {words.listed(@news.failing)}. "</b>
+      <b class="doomed">"Last chance for the {words.listed(@news.last_chances)}. "</b>
       "Carry a twig to a safer wood this year, or let them go."
     </p>
   }

@@ -26,7 +26,7 @@ pub view Twig(site: Site, eggs: Brood, among: Int) {
   live is_held = hand.held == @this_twig
   live is_due = keeper.news.due is some(carry) and carry.from == site and carry.cycle == eggs.cycle
   live is_in_the_news =
-    @is_due or keeper.news.newborn.has(eggs.cycle) or keeper.news.failing.has(eggs.cycle)
+    @is_due or keeper.news.newborn.has(eggs.cycle) or keeper.news.last_chances.has(eggs.cycle)
   live offset = if @is_held { @dragged_by } else { none }
 
   fn begin(event: PointerEvent) {
