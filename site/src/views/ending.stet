@@ -3,8 +3,8 @@ import widgets/dialog
 import ../rules/game { last_year }
 import ../rules/news
 import ../state/almanac
-import ../state/commands
 import ../state/keeper
+import ../state/turning_back
 import ../words
 import ./badge { Badges }
 
@@ -56,9 +56,9 @@ view Totals() {
 
 pub view SecondChance() {
   if keeper.game.forest.is_silent() and news.year_to_try_again(keeper.game) is some(year) {
-    <button class="primary" on.click={await commands.ask_to_turn_back(year)}>
+    <button class="primary" on.click={await turning_back.ask_to_turn_back(:year(year))}>
       "Turn back to year {year}"
     </button>
   }
-  <button on.click={commands.ask_to_start_over()}>"New forest"</button>
+  <button on.click={turning_back.ask_to_start_over()}>"New forest"</button>
 }

@@ -5,8 +5,8 @@ import ../rules/game { Year }
 import ../rules/outlook { Collision }
 import ../state/almanac
 import ../state/clock
-import ../state/commands
 import ../state/keeper
+import ../state/turning_back
 import ../words
 import ./badge { Badges }
 
@@ -75,7 +75,7 @@ view MarkedYear(number: Int) {
   }
 
   fn turn_back() {
-    if await commands.ask_to_turn_back(number) { almanac.unpin() }
+    if await turning_back.ask_to_turn_back(:year(number)) { almanac.unpin() }
   }
 
   <header>

@@ -4,6 +4,7 @@ import widgets/menus
 import ../state/commands
 import ../state/keeper
 import ../state/pausing
+import ../state/turning_back
 import ../state/undoing
 import ./song { SoundButton }
 
@@ -14,7 +15,7 @@ pub view Toolbar() {
       aria-label="Previous swarm"
       data-tip="Previous swarm (B)"
       disabled={keeper.game.previous_swarm() is none}
-      on.click={commands.ask_for_previous_swarm()}
+      on.click={turning_back.ask_for_previous_swarm()}
     >
       <Icon name={icons.skip_back}/>
     </button>
@@ -50,7 +51,9 @@ pub view Toolbar() {
       <menus.CheckboxItem checked={pausing.is_on} on.click={pausing.toggle()}>
         "Pause for news"
       </menus.CheckboxItem>
-      <menus.MenuItem on.click={commands.ask_to_start_over()}>"Start a new forest"</menus.MenuItem>
+      <menus.MenuItem on.click={turning_back.ask_to_start_over()}>
+        "Start a new forest"
+      </menus.MenuItem>
     </menus.Menu>
   </div>
 }
