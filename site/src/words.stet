@@ -1,9 +1,12 @@
 // How the page names and counts things.
 import ./rules/brood { Cycle }
+import ./rules/collisions { Collision }
 import ./rules/forest { Site }
 import ./rules/game { last_year }
-import ./rules/outlook { Collision, Fate, Laying, years_foreseen }
+import ./rules/layings { Laying }
+import ./rules/outlook { years_foreseen }
 import ./rules/plans { Carry }
+import ./rules/prospects { Fate }
 
 const grove_names: List<Text> = [
   "Alder Hollow",

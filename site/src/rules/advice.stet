@@ -1,9 +1,9 @@
 // What the keeper might do next.
 import ./brood { Cycle }
+import ./collisions { Collision, collisions_in }
 import ./game { Year }
 import ./honors { Honor, Standing }
 import ./mating { can_beget, hybrids }
-import ./outlook { Collision }
 
 pub type Hint =
   // The honor's own words say it all.
@@ -91,7 +91,7 @@ pub fn advise(
     any standing in standings { standing.honor == advice.honor and standing.year is none }
   }
 
-  coming = outlook.collisions(forecast)
+  coming = collisions_in(forecast)
   open = standings.filter(standing => standing.year is none).map(standing => Advice {
     honor: standing.honor,
     hint: hint_for(standing.honor, living, ever_had, forecast, coming),

@@ -4,6 +4,7 @@ import ./grove { Summer }
 import ./helpers { Turn, eggs_in_twigs, play_long_game, play_turns, watch_for_eggs }
 import ./ledger { ledger_of }
 import ./long_game { long_game_until }
+import ./outlook
 
 fn open_honors(wanted: [Honor]) -> List<Standing> {
   wanted.map(honor => Standing { honor, year: none, is_earned: false })

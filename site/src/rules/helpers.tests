@@ -5,6 +5,12 @@ import ./game { Game }
 import ./grove { Share }
 import ./long_game { long_game_until }
 
+pub fn game_in(year: Int) -> Game {
+  var game = Game()
+  while game.year() < year { game.pass_year() }
+  game
+}
+
 pub fn eggs_in_twigs(forest: Forest, cycle: Cycle) -> Int {
   forest.groves.sum(grove => count_of_cycle(grove.twigs(), cycle))
 }

@@ -1,8 +1,8 @@
 // Under the calendar: the year that is being pointed at, or else the collisions that are coming.
 import icons { Icon }
 import ../rules/brood { cycles_of, headcount }
+import ../rules/collisions { Collision, collisions_in }
 import ../rules/game { Year }
-import ../rules/outlook { Collision }
 import ../state/almanac
 import ../state/clock
 import ../state/keeper
@@ -19,7 +19,7 @@ pub view Foresight() {
 }
 
 view Collisions() {
-  live coming = outlook.collisions(keeper.forecast)
+  live coming = collisions_in(keeper.forecast)
 
   <header><h2>"Coming collisions"</h2></header>
   if keeper.game.is_over() {

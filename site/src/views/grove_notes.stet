@@ -5,7 +5,7 @@ import ../rules/brood { Brood }
 import ../rules/forest { Site }
 import ../rules/game { last_year }
 import ../rules/grove { Grove, Summer }
-import ../rules/outlook
+import ../rules/prospects
 import ../state/clock
 import ../state/keeper
 import ../words
@@ -55,7 +55,7 @@ fn describe_birds(grove: Grove, summer: Summer) -> Text {
 
 view Waiting(site: Site, brood: Brood) {
   live now = keeper.game.year()
-  live fate = outlook.prospect(brood, site, keeper.forecast).fate
+  live fate = prospects.prospect(brood, site, keeper.forecast).fate
 
   <li>
     <Badge cycle={brood.cycle}/>

@@ -3,7 +3,7 @@ import browser
 import ../rules/advice { Breeding, Hint, advise }
 import ../rules/brood { Cycle, cycles_of }
 import ../rules/honors { chorus_size }
-import ../rules/outlook { Laying }
+import ../rules/layings { Laying }
 import ../state/hand
 import ../state/keeper
 import ../state/notebook

@@ -1,8 +1,8 @@
 // The notebook's plans for breeding a cycle.
 import ../rules/brood { Cycle }
 import ../rules/intent { Intent }
+import ../rules/layings
 import ../rules/mating { every_cycle }
-import ../rules/outlook
 import ../rules/plans { Plan, best_plans, years_to_carry }
 import ../state/clock
 import ../state/following
@@ -47,7 +47,7 @@ view Shortlist(wanted: Cycle) {
 }
 
 view NextEggs(cycle: Cycle) {
-  if outlook.next_laying(keeper.forecast, cycle) is some(laying) {
+  if layings.next_laying(keeper.forecast, cycle) is some(laying) {
     <p class="muted">{words.next_eggs(laying, not keeper.ever_had.has(cycle))}</p>
   }
 }

@@ -1,7 +1,7 @@
 // The labels and controls that lie over one grove in the picture of the valley.
 import icons { Icon }
 import ../rules/forest { Site }
-import ../rules/outlook { Trial }
+import ../rules/prospects { Trial }
 import ../state/clock
 import ../state/hand
 import ../state/keeper
@@ -51,7 +51,7 @@ pub view Plot(site: Site) {
 
 fn try_held_twig_in(site: Site) -> Trial? {
   twig = try hand.held
-  outlook.try_carrying(keeper.game.forest, twig.from, site, twig.cycle, hand.share)
+  prospects.try_carrying(keeper.game.forest, twig.from, site, twig.cycle, hand.share)
 }
 
 view PlantButton(site: Site) {
