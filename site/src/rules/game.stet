@@ -187,6 +187,8 @@ pub fn Journal.turned_back_to(self, year: Int) -> Journal {
 
 // The moves that turning back to that year would drop.
 pub fn Journal.moves_since(self, year: Int) -> List<Entry> {
+  claim result.size == @entries.count(entry => entry.year >= year)
+
   @entries.filter(entry => entry.year >= year)
 }
 
