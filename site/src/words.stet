@@ -44,9 +44,8 @@ pub fn meeting(collision: Collision, own: Cycle) -> Text {
   "Meets the {others} in year {collision.year}{young}."
 }
 
-// `is_first` means that the forest has never had the cycle.
-pub fn next_eggs(laying: Laying, is_first: Bool) -> Text {
-  which = if is_first { "first" } else { "next" }
+pub fn next_eggs(laying: Laying) -> Text {
+  which = if laying.is_first { "first" } else { "next" }
   "Their {which} eggs will be laid in {grove_name(laying.site)} in year {laying.year}."
 }
 

@@ -1,8 +1,8 @@
 // What the keeper might do next.
 import ./brood { Cycle }
-import ./collisions { Collision, collisions_in }
 import ./game { Year }
 import ./honors { Honor, Standing }
+import ./layings { Laying, has_no_eggs, is_soonest, next_laying }
 import ./mating { can_beget, hybrids }
 
 pub type Hint =
@@ -16,11 +16,7 @@ pub type Hint =
   | breed(Breeding)
 
 // How to come by eggs of a cycle from parents of others.
-pub type Breeding =
-  // `is_first` means that the forest has never had the cycle.
-  | await_birth(collision: Collision, is_first: Bool)
-  | cross(pairs: List<(Cycle, Cycle)>)
-  | out_of_reach
+pub type Breeding = await_birth(Laying) | cross(pairs: List<(Cycle, Cycle)>) | out_of_reach
 
 pub data Advice { honor: Honor, hint: Hint }
 
@@ -45,30 +41,36 @@ spec fn is_truthful(hint: Hint, honor: Honor, living: [Cycle], forecast: [Year])
 // A collision's eggs are called the first just when the forest has never had their cycle.
 spec fn remembers(hint: Hint, honor: Honor, ever_had: [Cycle]) -> Bool {
   match hint {
-    :breed(:await_birth(_, is_first)) | :breed_more(:await_birth(_, is_first)) =>
-      honor.cycle is some(cycle) and is_first == not ever_had.has(cycle)
+    :breed(:await_birth(laying)) | :breed_more(:await_birth(laying)) =>
+      honor.cycle is some(cycle) and laying.is_first == not ever_had.has(cycle)
     else => true
   }
 }
 
-// The parents that are named are alive and do make it, and none are named only if none do.
-spec fn names_parents(breeding: Breeding, wanted: Cycle, living: [Cycle]) -> Bool {
+// Some parents are named, and they're alive and do make the cycle.
+spec fn are_parents(pairs: [(Cycle, Cycle)], wanted: Cycle, living: [Cycle]) -> Bool {
+  pairs.size > 0 and every pair in pairs {
+    living.has(pair.0)
+      and living.has(pair.1)
+      and pair.0 != pair.1
+      and can_beget(pair.0, pair.1, wanted)
+  }
+}
+
+spec fn leads_to(breeding: Breeding, wanted: Cycle, living: [Cycle], forecast: [Year]) -> Bool {
   match breeding {
-    :await_birth(collision, _) => collision.hybrids.has(wanted)
-    :cross(pairs) => pairs.size > 0 and every pair in pairs {
-      living.has(pair.0)
-        and living.has(pair.1)
-        and pair.0 != pair.1
-        and can_beget(pair.0, pair.1, wanted)
-    }
+    :await_birth(laying) => is_soonest(laying, forecast, wanted)
+    :cross(pairs) => are_parents(pairs, wanted, living)
     :out_of_reach => cannot_make(living, wanted)
   }
 }
 
-spec fn can_be_followed(hint: Hint, honor: Honor, living: [Cycle]) -> Bool {
+// The way to breed a cycle does lead to it, and is to wait whenever its eggs are coming anyway.
+spec fn can_be_followed(hint: Hint, honor: Honor, living: [Cycle], forecast: [Year]) -> Bool {
   match hint {
-    :breed(breeding) | :breed_more(breeding) =>
-      honor.cycle is some(cycle) and names_parents(breeding, cycle, living)
+    :breed(breeding) | :breed_more(breeding) => honor.cycle is some(cycle)
+      and leads_to(breeding, cycle, living, forecast)
+      and (breeding is :await_birth(_) or has_no_eggs(forecast, cycle))
     else => true
   }
 }
@@ -84,17 +86,16 @@ pub fn advise(
   claim (result is none) == standings.all(standing => standing.year is not none)
   claim if result is some(advice) { is_truthful(advice.hint, advice.honor, living, forecast) }
   claim if result is some(advice) { remembers(advice.hint, advice.honor, ever_had) }
-  claim if result is some(advice) { can_be_followed(advice.hint, advice.honor, living) }
+  claim if result is some(advice) { can_be_followed(advice.hint, advice.honor, living, forecast) }
 
   // Nobody is sent after an honor that they have, or are on course for.
   claim if result is some(advice) {
     any standing in standings { standing.honor == advice.honor and standing.year is none }
   }
 
-  coming = collisions_in(forecast)
   open = standings.filter(standing => standing.year is none).map(standing => Advice {
     honor: standing.honor,
-    hint: hint_for(standing.honor, living, ever_had, forecast, coming),
+    hint: hint_for(standing.honor, living, ever_had, forecast),
   })
 
   first = try open.first()
@@ -104,23 +105,20 @@ pub fn advise(
   ) else first
 }
 
-fn hint_for(
-  honor: Honor,
-  living: [Cycle],
-  ever_had: [Cycle],
-  forecast: [Year],
-  coming: [Collision],
-) -> Hint {
+fn hint_for(honor: Honor, living: [Cycle], ever_had: [Cycle], forecast: [Year]) -> Hint {
   claim is_truthful(result, honor, living, forecast) and remembers(result, honor, ever_had)
-  claim can_be_followed(result, honor, living)
+  claim can_be_followed(result, honor, living, forecast)
 
   wanted = honor.cycle else return :plain
-  if not living.has(wanted) {
-    return :breed(how_to_breed(wanted, living, ever_had, coming))
+  next = next_laying(forecast, wanted, ever_had)
+  if living.has(wanted) and next is some(laying) and laying.years_away <= wanted { return :shelter }
+  breeding: Breeding = if next is some(laying) {
+    :await_birth(laying)
+  } else {
+    parents_to_cross(wanted, living)
   }
 
-  if forecast.first_items(wanted).any(year => year.eggs_of(wanted) > 0) { return :shelter }
-  :breed_more(how_to_breed(wanted, living, ever_had, coming))
+  if living.has(wanted) { :breed_more(breeding) } else { :breed(breeding) }
 }
 
 // No two different cycles among these have that one as a hybrid.
@@ -130,22 +128,11 @@ spec fn cannot_make(cycles: [Cycle], wanted: Cycle) -> Bool {
   }
 }
 
-fn how_to_breed(
-  wanted: Cycle,
-  living: [Cycle],
-  ever_had: [Cycle],
-  coming: [Collision],
-) -> Breeding {
-  // A collision is awaited whenever one is coming that lays the cycle, and it's the first of them.
-  claim (result is :await_birth(..)) == any collision in coming { collision.hybrids.has(wanted) }
-  claim if result is :await_birth(collision, _) {
-    coming.first_where(other => other.hybrids.has(wanted)) == collision
-  }
-
-  claim names_parents(result, wanted, living)
-
-  if coming.first_where(collision => collision.hybrids.has(wanted)) is some(collision) {
-    return :await_birth(collision, not ever_had.has(wanted))
+fn parents_to_cross(wanted: Cycle, living: [Cycle]) -> Breeding {
+  claim match result {
+    :await_birth(_) => false
+    :cross(pairs) => are_parents(pairs, wanted, living)
+    :out_of_reach => cannot_make(living, wanted)
   }
 
   var pairs = List<(Cycle, Cycle)>()

@@ -1,4 +1,5 @@
 import ./brood { Brood }
+import ./collisions { collisions_in }
 import ./game { Game, replay }
 import ./grove { Summer }
 import ./helpers { Turn, eggs_in_twigs, play_long_game, play_turns, watch_for_eggs }
@@ -17,7 +18,7 @@ fn advice_for(wanted: [Honor], living: [Cycle], forecast: [Year]) -> Advice? {
 
 test "a new keeper is told of the 7s that are on their way" {
   expect advice_for(Honor.all, [3, 4, 5], outlook.forecast(Game().forest))?.hint
-    == :breed(:await_birth(Collision { year: 7, site: 0, cycles: [3, 4], hybrids: [7] }, true))
+    == :breed(:await_birth(Laying { year: 7, years_away: 6, site: 0, is_first: true }))
 }
 
 test "a cycle can be bred from a sum or a difference of living ones" {
@@ -44,9 +45,9 @@ test "a cycle that is already in the forest needs shelter, if it lays within its
 }
 
 test "a cycle that won't lay within its cycle has to be bred again" {
-  for forecast in [elevens_laid_in(12), []] {
-    expect advice_for([:elevens], [4, 7, 11], forecast)?.hint == :breed_more(:cross([(4, 7)]))
-  }
+  expect advice_for([:elevens], [4, 7, 11], [])?.hint == :breed_more(:cross([(4, 7)]))
+  expect advice_for([:elevens], [4, 7, 11], elevens_laid_in(12))?.hint
+    == :breed_more(:await_birth(Laying { year: 13, years_away: 12, site: 0, is_first: false }))
 }
 
 test "a cycle that can't be bred yet gives way only to one that can" {
@@ -101,6 +102,7 @@ fn expect_true_advice(game: Game) {
   living = ledger.filter(lineage => lineage.is_living()).map(lineage => lineage.cycle)
   ever_had = ledger.map(lineage => lineage.cycle)
   forecast = outlook.forecast(game.forest)
+  coming = collisions_in(forecast)
   for honor in Honor.all {
     cycle = honor.cycle else continue
     advice =
@@ -108,10 +110,13 @@ fn expect_true_advice(game: Game) {
     (is_here, lays) = (is_in_the_forest(game, cycle), turns_out_to_lay_again(game, cycle))
     expect (advice.hint == :shelter) == (is_here and lays)
     expect (advice.hint is :breed_more(_)) == (is_here and not lays)
-    if advice.hint is :breed(:await_birth(collision, is_first))
-        | :breed_more(:await_birth(collision, is_first)) {
-      expect watch_for_eggs(game, cycle) == (collision.year, collision.site)
-      expect is_first == game.history.all(year => year.eggs_of(cycle) == 0)
+    if advice.hint is :breed(breeding) | :breed_more(breeding) {
+      collision = coming.first_where(other => other.hybrids.has(cycle))
+      expect (breeding is :await_birth(_)) == (collision is not none)
+      :await_birth(laying) = breeding else continue
+      expect collision?.year == laying.year and collision?.site == laying.site
+      expect watch_for_eggs(game, cycle) == (laying.year, laying.site)
+      expect laying.is_first == game.history.all(year => year.eggs_of(cycle) == 0)
     }
   }
 }

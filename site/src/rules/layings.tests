@@ -7,9 +7,15 @@ import ./outlook { forecast }
 fn expect_true_layings(game: Game) {
   foreseen = forecast(game.forest)
   for cycle in every_cycle() {
-    seen = watch_for_eggs(game, cycle).map(((year, site)) => Laying { year, site })
+    seen = watch_for_eggs(game, cycle).map(((year, site)) => Laying {
+      year,
+      years_away: year - game.year(),
+      site,
+      is_first: cycle > 5,
+    })
+
     is_in_sight = seen is some(laying) and laying.year <= game.year() + 140
-    expect next_laying(foreseen, cycle) == if is_in_sight { seen } else { none }
+    expect next_laying(foreseen, cycle, [2, 3, 4, 5]) == if is_in_sight { seen } else { none }
   }
 }
 

@@ -3,7 +3,6 @@ import browser
 import ../rules/advice { Breeding, Hint, advise }
 import ../rules/brood { Cycle, cycles_of }
 import ../rules/honors { chorus_size }
-import ../rules/layings { Laying }
 import ../state/hand
 import ../state/keeper
 import ../state/notebook
@@ -103,9 +102,7 @@ fn describe(hint: Hint) -> Text {
 
 fn describe_breeding(breeding: Breeding) -> Text {
   match breeding {
-    // It's only awaited for a cycle that won't lay by itself, so no eggs come sooner.
-    :await_birth(collision, is_first) =>
-      words.next_eggs(Laying { year: collision.year, site: collision.site }, is_first)
+    :await_birth(laying) => words.next_eggs(laying)
     :cross(pairs) => {
       choices = pairs.first_items(3).map(((mother, father)) => "the {mother}s and {father}s")
       "Carry twigs so that {choices.join(", or ")} come up together."

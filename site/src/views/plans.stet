@@ -47,8 +47,8 @@ view Shortlist(wanted: Cycle) {
 }
 
 view NextEggs(cycle: Cycle) {
-  if layings.next_laying(keeper.forecast, cycle) is some(laying) {
-    <p class="muted">{words.next_eggs(laying, not keeper.ever_had.has(cycle))}</p>
+  if layings.next_laying(keeper.forecast, cycle, keeper.ever_had) is some(laying) {
+    <p class="muted">{words.next_eggs(laying)}</p>
   }
 }
 
