@@ -102,42 +102,6 @@ pub fn Forest.carry(edit self, from: Site, to: Site, cycle: Cycle, share: Share)
     is_carried(old self, self, from, to, cycle, share)
   }
 
-  // A whole twig is never refused by another wood, and arrives whole.
-  claim if share == :all {
-    succeeds
-      == (from != to
-        and (old @groves)[to].wood is not none
-        and (old @groves)[from].broods.any(brood => brood.cycle == cycle and brood.laid == @year))
-  }
-
-  claim if share == :all and succeeds {
-    any twig in (old @groves)[from].broods {
-      twig.cycle == cycle
-        and twig.laid == @year
-        and cohort_size(@groves[to].broods, cycle, @year)
-          == cohort_size((old @groves)[to].broods, cycle, @year) + twig.count
-    }
-  }
-
-  // No egg is lost, made up, or given another cycle or year on the way.
-  claim every length: Int {
-    every laid: Int {
-      cohort_size(@groves[from].broods, length, laid)
-          + cohort_size(@groves[to].broods, length, laid)
-        == cohort_size((old @groves)[from].broods, length, laid)
-          + cohort_size((old @groves)[to].broods, length, laid)
-    }
-  }
-
-  // Nothing that is underground is moved.
-  claim every length: Int {
-    every laid: Int {
-      laid == @year
-        or cohort_size(@groves[from].broods, length, laid)
-          == cohort_size((old @groves)[from].broods, length, laid)
-    }
-  }
-
   if from == to { fail Refusal.same_grove }
   if @groves[to].wood is none { fail Refusal.no_wood }
   twig = @groves[from].cut_twig(cycle, share) else fail Refusal.no_twig

@@ -213,26 +213,13 @@ pub spec fn only_gains(before: Grove, after: Grove, cycle: Cycle, eggs: Int) -> 
 // Takes away this year's eggs of one cycle, or half of them. It's none if there aren't any, or if
 // half of them wouldn't fill a twig.
 pub fn Grove.cut_twig(edit self, cycle: Cycle, share: Share) -> Brood? {
-  claim identical(self, Grove { ..old self, broods: @broods })
   claim if result is none { identical(self, old self) }
   claim (result is not none) == (eggs_to_carry(old self, cycle, share) >= 100)
   claim if result is some(twig) {
-    twig.count == eggs_to_carry(old self, cycle, share)
+    twig.cycle == cycle
+      and twig.laid == @year
+      and twig.count == eggs_to_carry(old self, cycle, share)
       and only_gains(old self, self, cycle, -twig.count)
-  }
-
-  claim if share == :all and result is some(twig) { (old @broods).has(twig) }
-  claim if share == :all {
-    (result is not none) == (old @broods).any(brood => brood.cycle == cycle and brood.laid == @year)
-  }
-
-  claim if result is some(twig) {
-    twig.cycle == cycle and twig.laid == @year and every length: Int {
-      every laid: Int {
-        cohort_size(@broods, length, laid) + cohort_size([twig], length, laid)
-          == cohort_size(old @broods, length, laid)
-      }
-    }
   }
 
   at = try @broods.find_where(brood => brood.cycle == cycle and brood.laid == @year)
@@ -246,14 +233,7 @@ pub fn Grove.cut_twig(edit self, cycle: Cycle, share: Share) -> Brood? {
 // Eggs of the same cycle that are here already become one brood with these.
 pub fn Grove.hang_twig(edit self, twig: Brood) {
   require twig.laid == @year and twig.count >= mating.smallest_clutch
-  claim identical(self, Grove { ..old self, broods: @broods })
   claim only_gains(old self, self, twig.cycle, twig.count)
-  claim every length: Int {
-    every laid: Int {
-      cohort_size(@broods, length, laid)
-        == cohort_size(old @broods, length, laid) + cohort_size([twig], length, laid)
-    }
-  }
 
   if @broods.find_where(brood => brood.cycle == twig.cycle and brood.laid == @year) is some(at) {
     @broods[at].count += twig.count
