@@ -140,7 +140,7 @@ main {
 
 .lasting { color: var(--thriving) }
 .doomed { color: var(--alarm) }
-.meeting { color: var(--gold) }
+.highlight { color: var(--gold) }
 
 .notebook {
   min-height: 12rem;

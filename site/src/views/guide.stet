@@ -18,7 +18,7 @@ pub view Guide() {
     on.mount={await show_news_from_top(element)}
   >
     if keeper.game.is_over() {
-      <p><b class="meeting">"{ending.verdict()}."</b></p>
+      <p><b class="highlight">"{ending.verdict()}."</b></p>
       <ending.SecondChance/>
     } else if hand.held is some(twig) {
       <Carrying twig={twig}/>
@@ -52,7 +52,7 @@ fn is_first_meeting_foreseen() -> Bool {
 
 view Welcome() {
   <p>
-    <b class="meeting">
+    <b class="highlight">
       "These cicadas come up every 3, 4 or 5 years, and the birds are catching on. "
     </b>
     "Breed them into broods that sleep long enough to outwait the birds. "
@@ -118,7 +118,7 @@ view Bulletin() {
   // The carry and a last chance come first, so they're in view however much other news there is.
   if @news.due is some(carry) {
     <div class="errand">
-      <p><b class="meeting">"Time to carry {words.route(carry)}."</b></p>
+      <p><b class="highlight">"Time to carry {words.route(carry)}."</b></p>
       " "
       <button class="small primary" on.click={keeper.perform(carry.deed())}>"Carry it"</button>
     </div>
@@ -131,7 +131,7 @@ view Bulletin() {
   }
   if not @news.newborn.is_empty() {
     <p>
-      <b class="meeting">"Hybrid {words.listed(@news.newborn)} are in the twigs. "</b>
+      <b class="highlight">"Hybrid {words.listed(@news.newborn)} are in the twigs. "</b>
       "Drag their twig to a quiet wood, away from the birds that their parents fed."
     </p>
   }

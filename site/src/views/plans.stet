@@ -71,7 +71,7 @@ view Offer(plan: Plan) {
 view Followed(plan: Plan) {
   <div class="followed">
     <p>
-      <b class="meeting">"Your plan for the {plan.wanted}s. "</b>
+      <b class="highlight">"Your plan for the {plan.wanted}s. "</b>
       <span class="what">{describe(plan)}</span>
     </p>
     <button class="small" on.click={following.stop()}>"Stop following"</button>

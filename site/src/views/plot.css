@@ -140,6 +140,10 @@ button.plant:hover {
   white-space: normal;
 }
 
+.meeting {
+  color: var(--gold);
+}
+
 .harm {
   color: var(--faded);
 }
