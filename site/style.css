@@ -1,5 +1,7 @@
 @import "stet/look";
 
+/* This has the page's frame, and what several views share. A view's own styles are beside it. */
+
 @palette { color: #e9b44c; gray: warm }
 
 :root {
@@ -100,88 +102,13 @@ main {
   flex: 1;
 }
 
-/* Its height doesn't follow its words, so that the valley stays still under a drag. */
-.guide {
-  display: flex;
-  gap: 0.75rem;
-  align-items: safe center;
-  height: 4.6rem;
-  padding: 0 1rem;
-  overflow-y: auto;
-  border-radius: 14px;
-  background: var(--panel);
-}
-
-.guide.urgent {
-  box-shadow: inset 0 0 0 1px rgb(240 192 104 / 0.55);
-}
-
-.guide > *,
-.guide p {
-  max-width: none;
-  margin: 0;
-  line-height: 1.35;
-}
-
-.guide > :first-child {
-  flex: 1;
-}
-
-/* A button follows the last of its words, since the strip has no room for a row of them. */
-.errand p {
-  display: inline;
-}
-
-.errand button {
-  min-height: 1.5rem;
-  height: auto;
-  padding-block: 0;
-}
-
 .lasting { color: var(--thriving) }
 .doomed { color: var(--alarm) }
 .highlight { color: var(--gold) }
 
-.notebook {
-  min-height: 12rem;
-  padding-top: 0.25rem;
-}
-
-.notebook [role="tab"] {
-  font: 500 1.15rem var(--font-heading);
-}
-
-.notebook [role="tabpanel"] {
-  margin: 0;
-  padding: 0.35rem 0 0;
-}
-
-.toolbar {
-  display: flex;
-  flex-wrap: wrap;
-  gap: 0.15rem;
-}
-
 dialog h2 {
   color: var(--gold);
   font: italic 500 1.7rem var(--font-heading);
-}
-
-.ending {
-  text-align: center;
-}
-
-.ending .heirs {
-  margin-block: 0.6rem 0;
-  zoom: 1.7;
-}
-
-.ending .stats {
-  grid-template-columns: repeat(3, 1fr);
-}
-
-.ending footer {
-  justify-content: center;
 }
 
 @media (max-width: 1100px) {
@@ -195,63 +122,12 @@ dialog h2 {
   }
 }
 
-@media (max-width: 860px) {
-  .guide {
-    height: 6rem;
-  }
-}
-
 @media (max-width: 640px) {
   main {
     padding: 0.5rem 0.5rem 4.5rem;
   }
 
-  /* The valley is taller than a phone, so the guide stays in view above it. */
-  .guide {
-    position: sticky;
-    z-index: 6;
-    top: 0.25rem;
-    flex-wrap: wrap;
-    gap: 0.3rem 0.5rem;
-    align-content: safe center;
-    height: 7rem;
-    padding: 0.4rem 0.7rem;
-    font-size: 0.93rem;
-  }
-
-  .guide > :first-child {
-    flex-basis: 100%;
-  }
-
-  /* It's scrolled clear of the strip and the controls. */
-  .notebook {
-    scroll-margin-block: 8.75rem 4rem;
-  }
-
   .toasts {
     --toasts-inset: auto 0.5rem 4.5rem auto;
   }
-}
-
-@media (max-width: 480px) {
-  .guide {
-    height: 8.25rem;
-    font-size: 0.88rem;
-  }
-
-  .notebook [role="tablist"] {
-    gap: 0;
-    justify-content: space-between;
-  }
-
-  .notebook [role="tab"] {
-    font-size: clamp(0.88rem, 4.3vw, 1.15rem);
-  }
-}
-
-.ledger th,
-.ledger td {
-  height: auto;
-  padding: 0.3rem 0.5rem;
-  background: var(--panel);
 }

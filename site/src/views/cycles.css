@@ -1,3 +1,10 @@
+.ledger :global(th),
+.ledger :global(td) {
+  height: auto;
+  padding: 0.3rem 0.5rem;
+  background: var(--panel);
+}
+
 .winders {
   display: flex;
   flex-wrap: wrap;
