@@ -6,6 +6,8 @@ import ./brush { Pen }
 pub const grove_width = 160.0
 pub const width: F64 = grove_width * F64(grove_count)
 pub const height = 560.0
+
+// The 42% in views/plot.css, which rests the twigs on the ground, comes from this and the height.
 pub const ground = 330.0
 
 // A canvas has this many pixels to each unit, so that it's sharp on a dense screen.

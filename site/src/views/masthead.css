@@ -67,6 +67,7 @@ h1 {
 
   /* The bar has one row, so it grows with the browser's font only as far as the screen has room. */
   .controls {
+    /* 4.45vw is the usual 16px at 360px, the narrowest screen that these sizes are for. */
     --unit: min(1rem, 4.45vw);
     position: fixed;
     z-index: 7;
@@ -96,6 +97,7 @@ h1 {
 
 @media (width < 360px) {
   .controls {
+    /* 5vw is 16px at 320px. */
     --unit: min(1rem, 5vw);
     gap: calc(0.2 * var(--unit));
   }

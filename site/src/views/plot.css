@@ -9,6 +9,8 @@
 /* The soil gives way to twigs that have reached the labels, and those only once it's all gone. */
 .plot::after {
   content: "";
+  /* In paint/stage.stet, the soil is from `ground` (330) to `height` (560), which is 41% of the
+     picture. The twigs begin just above that, so change this whenever those change. */
   flex: 0 10000 42%;
 }
 
@@ -134,6 +136,7 @@ button.plant:hover {
   padding: 0.53em;
   border-radius: 8px;
   background: rgb(12 21 23 / 0.9);
+  /* In the narrowest grove, of about 97px, 14.5cqw is just over 0.85rem of the usual 16px font. */
   font-size: min(0.85rem, 14.5cqw);
   line-height: 1.25;
   text-align: center;

@@ -1,4 +1,3 @@
-/* It grows with the browser's font only as far as its grove has room. */
 .twig {
   position: relative;
   z-index: 2;
@@ -11,6 +10,8 @@
   border-radius: 0.9em 0.25em;
   box-shadow: 0 0 0 1.5px #1a1410, 0 3px 8px rgb(0 0 0 / 0.5);
   color: #1a1410;
+  /* It grows with the browser's font only as far as its grove has room. The narrowest grove is about
+     97px wide, so 18cqw leaves the usual 16px alone, and keeps a twig with a leaf to 3/4 of a row. */
   font-size: min(1rem, 18cqw);
   line-height: 1.2;
   cursor: grab;
@@ -38,6 +39,7 @@
   min-width: 24px;
   min-height: 24px;
   padding-inline: 0.25em;
+  /* A wide one, such as "12 2.9k", takes 3.3em. So two of them and their gap of 5cqw just fit. */
   font-size: min(1rem, 14cqw);
 }
 

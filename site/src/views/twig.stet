@@ -12,9 +12,16 @@ import ../words
 // A press that wanders less than this many pixels is a click.
 const drag_threshold = 6.0
 
+// The more twigs a grove has, the less room each one gets, so that they all fit in its trees. In
+// the narrowest grove, a twig with a leaf takes a whole row. Small ones go two to a row, or three
+// if they have no counts, so even 18 take only six rows.
+const most_with_leaves = 2
+const most_at_full_size = 4
+const most_with_counts = 10
+
 data Press { pointer: Int, x: F64, y: F64 }
 
-// The more twigs there are `among`, the less each one says, so that they all fit in the trees.
+// `among` is how many twigs its grove has.
 pub view Twig(site: Site, eggs: Brood, among: Int) {
   var press: Press? = none
   var dragged_by: (F64, F64)? = none
@@ -67,7 +74,7 @@ pub view Twig(site: Site, eggs: Brood, among: Int) {
   <button
     class="plain twig"
     class.in-the-news={@is_in_the_news and hand.held is none}
-    class.crowded={among > 4}
+    class.crowded={among > most_at_full_size}
     class.dragged={@offset is not none}
     style.background-color={color_of(eggs.cycle)}
     style.translate="{@offset?.0 else 0.0}px {@offset?.1 else 0.0}px"
@@ -79,9 +86,9 @@ pub view Twig(site: Site, eggs: Brood, among: Int) {
     on.pointercancel={let_go(none)}
     on.click={toggle(event)}
   >
-    if among <= 2 { <Icon name={icons.leaf}/> }
+    if among <= most_with_leaves { <Icon name={icons.leaf}/> }
     <b>"{eggs.cycle}"</b>
-    if among <= 10 {
+    if among <= most_with_counts {
       " "
       <small>{words.roughly(eggs.count)}</small>
     }
