@@ -1,13 +1,10 @@
-import ../rules/game { Game, replay }
-import ../rules/long_game { long_game_until }
+import ../rules/long_game { long_game_in }
 import ../rules/outlook
 
 fn distance_to(patch: Patch, x: F64, y: F64) -> F64 {
   across = max((x - patch.x).abs() - patch.width / 2.0, 0.0)
   across.hypot(max((y - patch.y).abs() - patch.height / 2.0, 0.0))
 }
-
-fn long_game_in(year: Int) -> Game { replay(long_game_until(year)) else panic("no such game") }
 
 test "no century's label touches a bead or strays from its year, however the spiral is wound" {
   game = long_game_in(each(1, 100, 333, 600, 1000))

@@ -1,10 +1,10 @@
 import ./brood { Brood }
 import ./collisions { collisions_in }
-import ./game { Game, replay }
+import ./game { Game }
 import ./grove { Summer }
 import ./helpers { Turn, eggs_in_twigs, play_long_game, play_turns, watch_for_eggs }
 import ./ledger { ledger_of }
-import ./long_game { long_game_until }
+import ./long_game { long_game_in }
 import ./outlook
 
 fn open_honors(wanted: [Honor]) -> List<Standing> {
@@ -70,7 +70,7 @@ test "a cycle that won't lay again still counts as a parent" {
 
 test "eggs that are due after year 1,000 won't lay again, and those due in it will" {
   // The 11s last come up in year 1,000, and the 13s in 991.
-  game = replay(long_game_until(991)) else panic("the game can't be replayed")
+  game = long_game_in(991)
   living: List<Cycle> = [11, 13, 17, 19]
   forecast = outlook.forecast(game.forest)
   expect advice_for([:elevens], living, forecast)?.hint == :shelter

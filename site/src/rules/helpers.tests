@@ -1,14 +1,20 @@
 // What the tests of the rules share: games to check a rule against.
 import ./brood { Cycle, count_of_cycle }
 import ./forest { Forest, Site, grove_count }
-import ./game { Game }
+import ./game { Game, Journal, replay }
 import ./grove { Share }
 import ./long_game { long_game_until }
 
-pub fn game_in(year: Int) -> Game {
-  var game = Game()
-  while game.year() < year { game.pass_year() }
-  game
+pub fn game_of(journal: Journal) -> Game {
+  replay(journal) else panic("the game can't be replayed")
+}
+
+// A game with no moves, in that year.
+pub fn game_in(year: Int) -> Game { game_of(Journal { year }) }
+
+// It stops sooner if the game ends.
+pub fn wait_until(edit game: Game, year: Int) {
+  while game.year() < year and not game.is_over() { game.pass_year() }
 }
 
 pub fn eggs_in_twigs(forest: Forest, cycle: Cycle) -> Int {

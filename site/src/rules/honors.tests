@@ -1,7 +1,7 @@
 import ./brood { Brood }
-import ./game { replay }
 import ./grove { Summer }
-import ./long_game { long_game_until }
+import ./helpers { game_in, wait_until }
+import ./long_game { long_game_in }
 import ./outlook { forecast }
 
 fn standing_of(game: Game, honor: Honor) -> (Int?, Bool) {
@@ -14,14 +14,13 @@ test "a new keeper has earned nothing, and is on course for nothing" {
 }
 
 test "the 7s are on course once they are carried, and earned when enough of them sing" {
-  var game = Game()
-  for _ in 2..=7 { game.pass_year() }
+  var game = game_in(7)
   game.perform(:carry(0, 2, 7, :all))
   expect standing_of(game, :foster) == (some(7), true)
 
   // Only 9,000 survive in year 14, which is short of a chorus.
   expect standing_of(game, :sevens) == (some(21), false)
-  for _ in 8..=21 { game.pass_year() }
+  wait_until(edit game, 21)
   expect standing_of(game, :sevens) == (some(21), true)
   expect standing_of(game, :planter).0 is none
 }
@@ -74,9 +73,9 @@ test "the great year takes 13s and 17s in the very same summer" {
 
 test "a brood that's due in year 1,000 isn't enough for the thousand summers" {
   // The 19s are left under a wood that will fall, so the 11s of year 989 are the last to be due.
-  var game = replay(long_game_until(963)) else panic("the game can't be replayed")
+  var game = long_game_in(963)
   game.perform(:carry(0, 4, 19, :all))
-  while game.year() < 988 { game.pass_year() }
+  wait_until(edit game, 988)
   expect not lives_to_the_end(game, forecast(game.forest)[..2])
   expect lives_to_the_end(game, forecast(game.forest)[..3])
 

@@ -1,6 +1,5 @@
-import ./game { replay }
 import ./helpers { watch_for_eggs }
-import ./long_game { long_game_until }
+import ./long_game { long_game_in }
 import ./mating { every_cycle }
 import ./outlook { forecast }
 
@@ -20,7 +19,5 @@ fn expect_true_layings(game: Game) {
 }
 
 test "every cycle's next eggs are dated truly, to the end of a thousand years" {
-  for year in [1, 45, 300, 600, 861, 990, 999, 1000] {
-    expect_true_layings(replay(long_game_until(year)) else panic("the game can't be replayed"))
-  }
+  for year in [1, 45, 300, 600, 861, 990, 999, 1000] { expect_true_layings(long_game_in(year)) }
 }

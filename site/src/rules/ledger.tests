@@ -1,11 +1,9 @@
-import ./game { replay }
-import ./helpers { Turn, play_turns }
-import ./long_game { long_game_until }
+import ./helpers { Turn, game_in, play_turns }
+import ./long_game { long_game_in }
 import ./mating { every_cycle }
 
 test "the ledger after seven years, worked by hand" {
-  var game = Game()
-  for _ in 2..=7 { game.pass_year() }
+  game = game_in(7)
   expect ledger_of(game) == [
     Lineage { cycle: 3, first_seen: 1, last_swarm: 7, swarms: 3, waiting: 10_000 },
     Lineage { cycle: 4, first_seen: 1, last_swarm: 7, swarms: 4, waiting: 50_000 },
@@ -15,8 +13,7 @@ test "the ledger after seven years, worked by hand" {
 }
 
 test "a cycle that has died out stays in the ledger" {
-  var game = Game()
-  for _ in 2..=22 { game.pass_year() }
+  game = game_in(22)
   expect ledger_of(game).map(lineage => lineage.is_living()) == [false, true, true, false]
 }
 
@@ -57,7 +54,5 @@ test "each year, and after each move, the ledger agrees with a plain count" (tur
 }
 
 test "the ledger agrees with a plain count in a game of a thousand years" {
-  expect_true_ledger(
-    replay(long_game_until(each(60, 300, 1000))) else panic("the game can't be replayed")
-  )
+  expect_true_ledger(long_game_in(each(60, 300, 1000)))
 }

@@ -2,8 +2,9 @@
 // rules in another language, and the figures below are that program's.
 import ./brood { Cycle }
 import ./forest { Site }
-import ./game { Deed, Entry, Journal, replay }
+import ./game { Deed, Entry, Game, Journal }
 import ./grove { Share }
+import ./helpers { game_of }
 import ./honors
 import ./ledger { ledger_of }
 import ./outlook
@@ -36,6 +37,8 @@ pub fn long_game_until(year: Int) -> Journal {
   Journal { year: 1000, entries: entries_of(moves) }.turned_back_to(year)
 }
 
+pub fn long_game_in(year: Int) -> Game { game_of(long_game_until(year)) }
+
 // Reads moves that are written as those above are.
 pub fn entries_of(written: Str) -> List<Entry> { written.words().list().map(entry_of) }
 
@@ -58,7 +61,7 @@ fn entry_of(move: Str) -> Entry {
 fn site_of(initial: Str) -> Site { Site(Int(initial[0] - 'A')) }
 
 test "a thousand years end with the very birds and broods that the other program found" {
-  game = replay(long_game_until(1000)) else panic("the game can't be replayed")
+  game = long_game_in(1000)
   expect game.is_over() and not game.forest.is_silent()
   expect game.forest.groves.map(grove => Int(grove.birds)) == [123, 345, 49, 40, 40, 40]
   expect game.forest.groves.flat_map(
@@ -71,7 +74,7 @@ test "a thousand years end with the very birds and broods that the other program
 }
 
 test "every honor can be earned" {
-  game = replay(long_game_until(1000)) else panic("the game can't be replayed")
+  game = long_game_in(1000)
   standings = honors.standings(game, [])
   expect standings.all(standing => standing.is_earned)
   expect standings.filter_map(standing => standing.year)
@@ -79,7 +82,7 @@ test "every honor can be earned" {
 }
 
 test "the thousand summers are on course only if eggs are foreseen that outlast them" {
-  game = replay(long_game_until(981)) else panic("the game can't be replayed")
+  game = long_game_in(981)
   expect honors.standings(game, []).last()?.year is none
   expect honors.standings(game, outlook.forecast(game.forest)).last()?.year == 1000
 }

@@ -1,9 +1,5 @@
-import ./helpers { Turn, eggs_in_twigs, play_long_game, play_turns }
+import ./helpers { Turn, eggs_in_twigs, game_in, play_long_game, play_turns, wait_until }
 import ./outlook { forecast }
-
-fn Game.wait_until(edit self, year: Int) {
-  for _ in @year()..year { @pass_year() }
-}
 
 fn news_in(game: Game) -> News { news_of(game, forecast(game.forest)) }
 
@@ -17,20 +13,18 @@ test "the first news is of the 7s, and it's over once they have been carried" {
 
 test "there's a warning in the last year in which a cycle can be saved" {
   // The 5s are all eaten in year 126.
-  var game = Game()
-  game.wait_until(116)
+  var game = game_in(116)
   expect news_in(game).is_empty()
-  game.wait_until(121)
+  wait_until(edit game, 121)
   expect news_in(game) == News { last_chances: [5] }
   game.perform(:carry(1, 2, 5, :half))
   expect news_in(game).is_empty()
 }
 
 test "a wood's fall is news for a year, or until it's replanted" {
-  var game = Game()
-  game.wait_until(7)
+  var game = game_in(7)
   game.perform(:carry(0, 2, 7, :all))
-  game.wait_until(89)
+  wait_until(edit game, 89)
   expect news_in(game).is_empty()
   game.pass_year()
   expect news_in(game) == News { fallen: [4] }
@@ -43,10 +37,9 @@ test "a wood's fall is news for a year, or until it's replanted" {
 
 // The forest in year 13, when the 3s and 4s of Elm Ridge lay the last 7s that there will be.
 fn game_with_late_sevens() -> Game {
-  var game = Game()
-  game.wait_until(4)
+  var game = game_in(4)
   game.perform(:carry(0, 4, 3, :half))
-  game.wait_until(13)
+  wait_until(edit game, 13)
   game
 }
 
@@ -60,17 +53,16 @@ test "eggs that are saved at their last chance go on to lay" {
   var game = game_with_late_sevens()
   game.perform(:carry(4, 2, 7, :all))
   expect news_in(game).is_empty()
-  game.wait_until(20)
+  wait_until(edit game, 20)
   expect count_of_cycle(game.forest.groves[2].twigs(), 7) == 35_992
 }
 
 test "doomed eggs aren't a last chance if their cycle will lay elsewhere" {
-  var game = Game()
-  game.wait_until(4)
+  var game = game_in(4)
   game.perform(:carry(0, 4, 3, :half))
-  game.wait_until(7)
+  wait_until(edit game, 7)
   game.perform(:carry(0, 2, 7, :all))
-  game.wait_until(13)
+  wait_until(edit game, 13)
   expect count_of_cycle(game.forest.groves[4].twigs(), 7) == 9999 and news_in(game).is_empty()
   game.pass_year()
   expect count_of_cycle(game.forest.groves[2].twigs(), 7) == 31_552
@@ -78,8 +70,7 @@ test "doomed eggs aren't a last chance if their cycle will lay elsewhere" {
 
 test "new hybrids get their warning once they have been carried, if they're still lost" {
   // Left in Alder Hollow, they're all eaten in year 14.
-  var game = Game()
-  game.wait_until(7)
+  var game = game_in(7)
   expect turns_out_to_be_last_chance(game, 7) and news_in(game) == News { newborn: [7] }
 
   // The sixteenth that stays in Chestnut Dell is too few to get past its birds.
@@ -145,14 +136,13 @@ test "the news of hybrids and woods is true all through a game of a thousand yea
 
 test "a silent forest is turned back to its last 1,500 eggs, and not to a few that came later" {
   // Of the last 6,016 5s, 1,128 end up in Chestnut Dell, where the birds leave 64 pairs.
-  var game = Game()
-  game.wait_until(121)
+  var game = game_in(121)
   game.perform(:carry(1, 2, 5, :all))
   for _ in 0..2 { game.perform(:carry(2, 1, 5, :half)) }
   game.perform(:carry(2, 0, 5, :half))
   game.perform(:carry(0, 2, 5, :half))
-  game.wait_until(126)
+  wait_until(edit game, 126)
   expect eggs_in_twigs(game.forest, 5) == 512
-  game.wait_until(131)
+  wait_until(edit game, 131)
   expect game.forest.is_silent() and year_to_try_again(game) == 121
 }

@@ -1,15 +1,11 @@
 import ../words
-import ./game { Game, Journal, replay }
-import ./helpers { Turn, play_turns }
-import ./long_game { long_game_until }
-
-fn forest_of(journal: Journal) -> Forest {
-  (replay(journal) else panic("the game can't be replayed")).forest
-}
+import ./game { Journal }
+import ./helpers { Turn, game_of, play_turns, wait_until }
+import ./long_game { long_game_in, long_game_until }
 
 // Each is the carry's year, cycle, and initials of its woods, then the eggs and their year.
 fn listed(journal: Journal, wanted: Cycle) -> List<Text> {
-  best_plans(forest_of(journal), wanted).map(plan => {
+  best_plans(game_of(journal).forest, wanted).map(plan => {
     Carry { year, from, to, cycle } = plan.carry
     "{year}: {cycle}s {"ABCDEF"[from..from + 1]}{"ABCDEF"[to..to + 1]}, {plan.eggs} in {plan.year}"
   })
@@ -47,8 +43,8 @@ test "an ended game has no plans" {
 // The slow model. It makes every move that there is in a whole game, and watches what comes of it.
 fn plans_by_playing(game: Game) -> List<Plan> {
   now = game.year()
-  usual = history_through(game, now + 140)
-  var plans = List<Plan>(), waited = copy game
+  var plans = List<Plan>(), usual = copy game, waited = copy game
+  wait_until(edit usual, now + 140)
   while not waited.is_over() and waited.year() <= now + 19 {
     for from in 0..6 {
       for to in 0..6 {
@@ -56,7 +52,8 @@ fn plans_by_playing(game: Game) -> List<Plan> {
           var moved = copy waited
           moved.perform(:carry(from, to, cycle, :all)) catch _ { continue }
           carry = Carry { year: waited.year(), from, to, cycle }
-          plans.append(plans_seen(carry, history_through(moved, now + 140), usual))
+          wait_until(edit moved, now + 140)
+          plans.append(plans_seen(carry, moved.history, usual.history))
         }
       }
     }
@@ -65,11 +62,6 @@ fn plans_by_playing(game: Game) -> List<Plan> {
   }
 
   plans
-}
-
-fn history_through(take game: Game, year: Int) -> List<Year> {
-  while game.year() < year and not game.is_over() { game.pass_year() }
-  game.history
 }
 
 fn plans_seen(carry: Carry, history: [Year], usual: [Year]) -> List<Plan> {
@@ -120,7 +112,7 @@ test "the long game's plans are those that are found by making every move and wa
   set_time_limit(2m)
 
   // These have a busy forest, woods about to fall, a quiet one, and the end in sight.
-  expect_as_played(replay(long_game_until(each(1, 22, 80, 205, 600, 975))) else panic("no game"))
+  expect_as_played(long_game_in(each(1, 22, 80, 205, 600, 975)))
 }
 
 test "so are a drawn game's" (turns: List<Turn>) {
@@ -132,10 +124,10 @@ test "so are a drawn game's" (turns: List<Turn>) {
 
 test "a carry is no plan once its year has gone, or while it's over 19 years off" {
   carry = Carry { year: 604, from: 3, to: 4, cycle: 11 }
-  expect judge(forest_of(long_game_until(604)), 6, carry)?.year == 736
-  expect judge(forest_of(long_game_until(605)), 6, carry) is none
+  expect judge(long_game_in(604).forest, 6, carry)?.year == 736
+  expect judge(long_game_in(605).forest, 6, carry) is none
   far_off = Carry { year: 21, from: 4, to: 1, cycle: 4 }
-  expect judge(forest_of(Journal { year: 2 }), 9, far_off)?.eggs == 9989
+  expect judge(game_of(Journal { year: 2 }).forest, 9, far_off)?.eggs == 9989
   for year in [Int.min_value(), 21, Int.max_value()] {
     expect judge(Game().forest, 9, Carry { ..far_off, year }) is none
   }
@@ -144,6 +136,6 @@ test "a carry is no plan once its year has gone, or while it's over 19 years off
 test "nor is it one while its collision is beyond today's forecast" {
   journal = long_game_until(600)
   carry = Carry { year: 604, from: 3, to: 4, cycle: 11 }
-  expect judge(forest_of(Journal { ..journal, year: 596 }), 6, carry)?.year == 736
-  expect judge(forest_of(Journal { ..journal, year: 595 }), 6, carry) is none
+  expect judge(game_of(Journal { ..journal, year: 596 }).forest, 6, carry)?.year == 736
+  expect judge(game_of(Journal { ..journal, year: 595 }).forest, 6, carry) is none
 }

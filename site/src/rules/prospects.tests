@@ -1,8 +1,8 @@
 import ./collisions { collision_seen, years_to_watch }
-import ./game { Game, replay }
+import ./game { Game }
 import ./grove { Grove }
-import ./helpers { Turn, game_in, play_long_game, play_turns }
-import ./long_game { long_game_until }
+import ./helpers { Turn, game_in, play_long_game, play_turns, wait_until }
+import ./long_game { long_game_in }
 
 fn prospects_in(game: Game, site: Site) -> List<Prospect> {
   game.forest.groves[site].broods.map(brood => prospect(brood, site, forecast(game.forest)))
@@ -23,7 +23,7 @@ test "a line ends when it comes up after its wood has fallen" {
   // The fifth grove's wood falls in year 90, and the 7s come up in year 91.
   var game = game_in(7)
   game.perform(:carry(0, 2, 7, :all))
-  while game.year() < 77 { game.pass_year() }
+  wait_until(edit game, 77)
   expect try_carrying(game.forest, 2, 4, 7, :all)?.prospect.fate == :no_twigs(91)
 }
 
@@ -127,8 +127,7 @@ fn trial_seen(take game: Game, from: Site, to: Site, cycle: Cycle, share: Share)
 
 test "what each wood says of a twig in hand is what comes of hanging it there" {
   set_time_limit(2m)
-  game = replay(long_game_until(each(7, 11, 21, 35, 56, 68, 146, 159, 276, 967)))
-    else panic("the game can't be replayed")
+  game = long_game_in(each(7, 11, 21, 35, 56, 68, 146, 159, 276, 967))
   for from, grove in game.forest.groves {
     for twig in grove.twigs() {
       for to in 0..6 {
