@@ -1,19 +1,9 @@
-import test_tabs { BrowserTab, css, open_blank_tab, wait }
+import test_tabs { css, wait }
 import ./rules/game { Entry }
 import ./rules/long_game { long_game_until }
 import ./views/helpers { carry, open_game, open_saved, twigs_in, year_of }
 
 with test_tabs
-
-fn open_on_small_phone() -> BrowserTab {
-  tab = open_blank_tab()
-  tab.add_touch_screen()
-  tab.visit("/")
-  tab.set_frame_rate(5)
-  tab.resize(320, 600)
-  wait(200ms)
-  tab
-}
 
 test "a busy forest fits every screen" {
   tab = open_saved(long_game_until(45))
@@ -25,10 +15,7 @@ test "a busy forest fits every screen" {
 }
 
 test "at 320 px, every button of the bottom bar shows whole" {
-  tab = open_blank_tab()
-  if each(false, true) { tab.add_touch_screen() }
-  tab.visit("/")
-  tab.set_frame_rate(5)
+  tab = open_game(is_touch: each(false, true))
   tab.resize(320, 600)
   for _ in ["Play", "Pause"] {
     buttons = tab.bounding_boxes(css(".controls button"))
@@ -40,7 +27,9 @@ test "at 320 px, every button of the bottom bar shows whole" {
 }
 
 test "at 320 px on a touch screen, Previous swarm can be pressed, and its neighbors show whole" {
-  tab = open_on_small_phone()
+  tab = open_game(is_touch: true)
+  tab.resize(320, 600)
+  wait(200ms)
   for _ in 0..3 { tab.tap("Next year") }
   buttons = tab.bounding_boxes(css(".toolbar button.icon, .controls button"))
   expect buttons.size == 12 and buttons.all(box => box.x >= 0.0 and box.x + box.width <= 320.0)
@@ -50,7 +39,7 @@ test "at 320 px on a touch screen, Previous swarm can be pressed, and its neighb
 }
 
 test "on a touch screen, Plant a wood lies within even the narrowest groves" {
-  tab = open_on_small_phone()
+  tab = open_game(is_touch: true)
   for width in [320, 360, 641, 1101] {
     tab.resize(width, 800)
     wait(200ms)

@@ -1,18 +1,10 @@
 // What can be seen of the news without scrolling the strip.
 import json
-import test_tabs { BrowserTab, css, open_blank_tab, wait }
+import test_tabs { BrowserTab, css, wait }
 import ../rules/game { Entry, Journal }
-import ./helpers { follow, pass_years }
+import ./helpers { follow, open_game, pass_years }
 
 with test_tabs
-
-fn open_on(is_touch: Bool) -> BrowserTab {
-  tab = open_blank_tab()
-  if is_touch { tab.add_touch_screen() }
-  tab.visit("/")
-  tab.set_frame_rate(5)
-  tab
-}
 
 fn expect_urgent_news_in_view(tab: BrowserTab) {
   strip = tab.bounding_box(css(".guide"))
@@ -39,7 +31,7 @@ fn expect_valley_still_under_drag(tab: BrowserTab) {
 test "a last chance comes next after the carry, and both are in view above a new hybrid" {
   set_time_limit(2m)
   is_touch = each(true, false)
-  tab = open_on(is_touch)
+  tab = open_game(is_touch: is_touch)
   tab.click("Twig of 4s in Elm Ridge")
   tab.click("Half")
   tab.click("Hang it in Alder Hollow")
@@ -61,7 +53,7 @@ test "a last chance comes next after the carry, and both are in view above a new
 }
 
 test "fresh news is in view even if the strip had been scrolled" {
-  tab = open_on(true)
+  tab = open_game(is_touch: true)
   tab.resize(1133, 800)
   entries = [Entry { year: 1, deed: :carry(4, 0, 4, :half) }]
   tab.store(:local, "forest", json.encode(Journal { year: 7, entries }))

@@ -7,11 +7,9 @@ import ../rules/game { Game }
 import ../rules/grove { Share }
 import ../rules/helpers as games { Turn, play_turns, watch_for_eggs }
 import ../words
-import ./helpers { open_plans, open_saved }
+import ./helpers { open_plans, open_saved, warning }
 
 with test_tabs
-
-const warning = "If you do nothing, those in the forest won't lay again. "
 
 fn true_date(game: Game, cycle: Cycle) -> List<Text> {
   (year, site) = watch_for_eggs(game, cycle) else return []
@@ -22,7 +20,7 @@ fn true_date(game: Game, cycle: Cycle) -> List<Text> {
 
 fn dates_in(tab: BrowserTab, part: Str) -> List<Text> {
   paragraphs = tab.texts(css("{part} p")).filter(text => text.contains("eggs will be laid"))
-  paragraphs.map(text => Text(text.strip_prefix(warning) else text))
+  paragraphs.map(text => Text(text.strip_prefix("{warning} ") else text))
 }
 
 // A page is slow to open, so there are only a few games. The rule is proved for all of them.

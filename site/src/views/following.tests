@@ -2,10 +2,9 @@
 import json
 import test_tabs { BrowserTab, becomes_true, css, wait }
 import ../rules/game { Entry, Journal }
-import ../rules/long_game { long_game_until }
 import ./helpers {
-  carry, expect_game, follow, followed_in, notices_in, open_game, open_plans, open_saved,
-  pass_years, plans_in, toggle_pause_for_news, twigs_in, year_of,
+  carry, expect_game, follow, followed_in, headlines, notices_in, open_game, open_plans, open_saved,
+  pass_years, plans_in, plant_far_oaks, toggle_pause_for_news, turn_back_to, twigs_in, year_of,
 }
 
 with test_tabs
@@ -23,11 +22,6 @@ fn open_following_nines() -> BrowserTab {
   follow(tab, 9)
   expect followed_in(tab) == nines
   tab
-}
-
-fn turn_back_by(tab: BrowserTab, years: Int) {
-  for _ in 0..years { tab.press_in(css(".spiral"), "left") }
-  tab.click("Turn back to it")
 }
 
 test "following isn't a move, outlasts a reload, and shows in a second window" {
@@ -94,7 +88,7 @@ test "turning back doesn't count a plan, and its carry by hand ends it quietly a
   tab = open_game()
   follow(tab, 11)
   pass_years(tab, 4)
-  turn_back_by(tab, 3)
+  turn_back_to(tab, 2)
   expect year_of(tab) == 2 and tab.count(css("dialog")) == 0 and followed_in(tab) == elevens
   pass_years(tab, 5)
   carry(tab, 7, "Alder Hollow", "Elm Ridge")
@@ -132,23 +126,23 @@ test "a plan is off once its year has gone by, and turning back doesn't revive i
   wait(600ms)
   expect_game(tab, 4, [])
   expect followed_in(tab) == "" and notices_in(tab) == [nines_are_off]
-  turn_back_by(tab, 2)
+  turn_back_to(tab, 2)
   expect year_of(tab) == 2 and followed_in(tab) == ""
 }
 
 test "a plan is off if turning back puts its carry more than 19 years away" {
   tab = open_saved(Journal { year: 3 })
   tab.store(:local, "plan", `{"wanted":9,"carry":{"year":21,"from":4,"to":1,"cycle":4}}`)
-  turn_back_by(tab, 1)
+  turn_back_to(tab, 2)
   expect followed_in(tab).starts_with("In year 21, carry")
-  turn_back_by(tab, 1)
+  turn_back_to(tab, 1)
   expect followed_in(tab) == "" and notices_in(tab) == [nines_are_off]
 }
 
 test "a new forest ends a plan quietly, though it would work there and in turning back to year 1" {
   tab = open_following_nines()
   pass_years(tab, 1)
-  turn_back_by(tab, 1)
+  turn_back_to(tab, 1)
   expect followed_in(tab) == nines
   tab.click("More")
   tab.click("Start a new forest")
@@ -167,7 +161,7 @@ test "an old save has no plan, and one that can't be read or doesn't work is dro
     `{"wanted":9,"carry":{"year":9007199254740991,"from":0,"to":1,"cycle":4}}`,
     saved_nines,
   )
-  entries = [Entry { year: 1, deed: :plant(5) }]
+  entries = [plant_far_oaks]
   tab = open_saved(Journal { year: 4, entries })
   tab.store(:local, "plan", saved, is_heard: false)
   tab.reload()
@@ -175,7 +169,7 @@ test "an old save has no plan, and one that can't be read or doesn't work is dro
   expect followed_in(tab) == ""
 
   // The last of them would work in year 3.
-  turn_back_by(tab, 1)
+  turn_back_to(tab, 3)
   expect_game(tab, 3, entries)
   expect followed_in(tab) == "" and notices_in(tab).is_empty()
 }
@@ -193,7 +187,7 @@ test "a plan that a window left unjudged isn't revived by the next change" {
   tab = open_following_nines()
   tab.store(:local, "forest", json.encode(Journal { year: 4 }))
   expect followed_in(tab) == ""
-  turn_back_by(tab, 1)
+  turn_back_to(tab, 3)
   expect year_of(tab) == 3 and followed_in(tab) == "" and notices_in(tab).is_empty()
 }
 
@@ -247,13 +241,11 @@ test "with no room to save it, a plan is still followed, and still ends" {
   pass_years(tab, 1)
   expect followed_in(tab) == nines
   pass_years(tab, 2)
-  turn_back_by(tab, 2)
+  turn_back_to(tab, 2)
   expect followed_in(tab) == ""
 }
 
 const time_for_fours = "Time to carry the 4s from Alder Hollow to Beech Hill."
-
-fn headlines(tab: BrowserTab) -> List<Text> { tab.texts(css(".guide b")) }
 
 test "the years stop and wait in the carry's year, and Carry it is an ordinary move" {
   set_time_limit(2m)

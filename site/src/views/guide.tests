@@ -5,7 +5,8 @@ import ../rules/game { Entry, Game, Journal, replay }
 import ../rules/grove { Share }
 import ../rules/long_game { long_game_until }
 import ./helpers {
-  carry, open_game, open_saved, pass_years, toggle_pause_for_news, twigs_in, year_of,
+  carry, headlines, open_game, open_saved, pass_years, plant_far_oaks, sevens_to_chestnut_dell,
+  toggle_pause_for_news, twigs_in, warning, year_of,
 }
 
 with test_tabs
@@ -21,8 +22,6 @@ fn play(tab: BrowserTab) -> Int {
   while tab.is_visible("Pause") { wait(200ms) }
   year_of(tab)
 }
-
-fn headlines(tab: BrowserTab) -> List<Text> { tab.texts(css(".guide b")) }
 
 fn marked_twigs(tab: BrowserTab) -> List<Text> { tab.texts(css(".in-the-news")) }
 
@@ -59,7 +58,6 @@ test "a last chance for hybrids is named along with the others" {
 }
 
 test "Play runs past eggs whose cycle will lay again in another grove" {
-  sevens_to_chestnut_dell = Entry { year: 7, deed: :carry(0, 2, 7, :all) }
   tab = open_saved(Journal { year: 7, entries: [threes_to_elm_ridge, sevens_to_chestnut_dell] })
   expect play(tab) == 16
 }
@@ -99,8 +97,6 @@ test "two woods that fall together are each in the news until they're replanted"
   tab.click("Plant a wood in Far Oaks")
   expect headlines(tab) == ["The wood at Dogwood Bend has fallen."]
 }
-
-const warning = "If you do nothing, those in the forest won't lay again."
 
 const wait_for_eggs =
   "They're in the forest. When they next lay, carry a twig to a wood that has few birds."
@@ -171,7 +167,7 @@ test "the 11s get the warning as the 7s do" {
   tab = open_saved(Journal {
     year: 22,
     entries: [
-      Entry { year: 7, deed: :carry(0, 2, 7, :all) },
+      sevens_to_chestnut_dell,
       Entry { year: 7, deed: :plant(3) },
       Entry { year: 9, deed: :carry(4, 2, 4, :all) },
     ],
@@ -183,7 +179,7 @@ test "the 11s get the warning as the 7s do" {
 
 test "the strip has room for the warning, three pairs of parents and its button" {
   entries = [
-    Entry { year: 1, deed: :plant(5) },
+    plant_far_oaks,
     Entry { year: 1, deed: :carry(1, 0, 5, :half) },
     Entry { year: 7, deed: :carry(0, 4, 7, :half) },
     Entry { year: 7, deed: :carry(0, 1, 7, :all) },

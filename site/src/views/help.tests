@@ -1,7 +1,7 @@
 import test_tabs { BrowserTab, css, wait }
 import ../rules/game { Journal }
 import ../state/commands
-import ./helpers { open_game, open_saved, year_of }
+import ./helpers { open_game, open_saved, toggle_pause_for_news, year_of }
 
 with test_tabs
 
@@ -81,9 +81,7 @@ test "a held key goes on from a new press, and through the news if the keeper wo
   tab = open_saved(Journal { year: 7 })
   hold(tab, "n")
   expect year_of(tab) == 16
-  tab.click("More")
-  tab.click("Pause for news")
-  tab.press("escape")
+  toggle_pause_for_news(tab)
   hold(tab, "n")
   expect year_of(tab) == 25
 }

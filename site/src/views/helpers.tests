@@ -1,21 +1,31 @@
 // What the page tests share.
 import json
-import test_tabs { BrowserTab, TestColor, css, open_blank_tab, open_tab, wait }
+import test_tabs { BrowserTab, TestColor, css, open_blank_tab, wait }
 import ../rules/game { Entry, Journal }
 
-// Frames are slow to draw without a GPU, so the tests ask for few of them.
-pub fn open_game() -> BrowserTab {
-  tab = open_tab("/")
-  tab.set_frame_rate(5)
+pub const plant_far_oaks = Entry { year: 1, deed: :plant(5) }
+pub const sevens_to_chestnut_dell = Entry { year: 7, deed: :carry(0, 2, 7, :all) }
+
+pub const warning = "If you do nothing, those in the forest won't lay again."
+
+pub fn open_game(is_touch: Bool = false) -> BrowserTab {
+  tab = open_blank_tab()
+  if is_touch { tab.add_touch_screen() }
+  visit_page(tab)
   tab
 }
 
 pub fn open_saved(journal: Journal) -> BrowserTab {
   tab = open_blank_tab()
   tab.store(:local, "forest", json.encode(journal))
+  visit_page(tab)
+  tab
+}
+
+// Frames are slow to draw without a GPU, so the tests ask for few of them.
+fn visit_page(tab: BrowserTab) {
   tab.visit("/")
   tab.set_frame_rate(5)
-  tab
 }
 
 // It gives any news its half second, as a keeper who reads it would.
@@ -24,6 +34,13 @@ pub fn pass_years(tab: BrowserTab, years: Int) {
     if tab.count(css(".guide.urgent")) > 0 { wait(500ms) }
     tab.click("Next year")
   }
+}
+
+// Chooses a year on the spiral, where none is chosen yet, and asks to turn back to it.
+pub fn turn_back_to(tab: BrowserTab, year: Int) {
+  tab.focus(css(".spiral"))
+  for _ in year..year_of(tab) { tab.press("left") }
+  tab.click("Turn back to it")
 }
 
 pub fn toggle_pause_for_news(tab: BrowserTab) {
@@ -51,6 +68,9 @@ pub fn carry(tab: BrowserTab, cycle: Int, from: Str, to: Str) {
 pub fn year_of(tab: BrowserTab) -> Int {
   tab.texts(css(".year b"))[0].to_int() else panic("the year isn't a number")
 }
+
+// The bold words in the strip.
+pub fn headlines(tab: BrowserTab) -> List<Text> { tab.texts(css(".guide b")) }
 
 pub fn expect_game(tab: BrowserTab, year: Int, entries: List<Entry>) {
   saved = tab.stored(:local, "forest") else panic("nothing is saved")

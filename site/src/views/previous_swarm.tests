@@ -4,8 +4,8 @@ import test_tabs { BrowserTab, becomes_true, css, wait }
 import ../rules/game { Entry, Journal }
 import ../rules/long_game { long_game_until }
 import ./helpers {
-  carry, expect_game, follow, followed_in, notices_in, open_game, open_saved, pass_years, twigs_in,
-  year_of,
+  carry, expect_game, follow, followed_in, notices_in, open_game, open_saved, pass_years,
+  plant_far_oaks, sevens_to_chestnut_dell, twigs_in, year_of,
 }
 
 with test_tabs
@@ -148,29 +148,30 @@ test "the end of the long game goes back to year 991" {
   expect eggs_in(tab, "Chestnut Dell") == ["13 40,000"]
 }
 
-const far_oaks = Entry { year: 1, deed: :plant(5) }
-const sevens = Entry { year: 7, deed: :carry(0, 2, 7, :all) }
-
 test "it asks before it drops a move that was made in the swarm's year or since" {
   set_time_limit(2m)
-  move = each(sevens, Entry { year: 8, deed: :plant(3) }, Entry { year: 9, deed: :plant(3) })
-  tab = open_saved(Journal { year: 9, entries: [far_oaks, move] })
+  move = each(
+    sevens_to_chestnut_dell,
+    Entry { year: 8, deed: :plant(3) },
+    Entry { year: 9, deed: :plant(3) },
+  )
+  tab = open_saved(Journal { year: 9, entries: [plant_far_oaks, move] })
   tab.press("b")
   expect tab.is_visible("Turn back to year 7?")
   expect tab.has_text(css("dialog"), "This drops 1 move.")
   tab.click("Cancel")
-  expect_game(tab, 9, [far_oaks, move])
+  expect_game(tab, 9, [plant_far_oaks, move])
   tab.click("Previous swarm")
   tab.click("Turn back")
-  expect_game(tab, 7, [far_oaks])
+  expect_game(tab, 7, [plant_far_oaks])
   expect twigs_in(tab, 0) == ["3 10k", "4 10k", "7 10k"]
   tab.click("Undo")
-  expect_game(tab, 9, [far_oaks, move])
+  expect_game(tab, 9, [plant_far_oaks, move])
 }
 
 test "a yes skips no swarm that another window has reached since the question" {
   set_time_limit(2m)
-  first = open_saved(Journal { year: 8, entries: [sevens] })
+  first = open_saved(Journal { year: 8, entries: [sevens_to_chestnut_dell] })
   second = open_game()
   first.press("b")
 
@@ -181,7 +182,7 @@ test "a yes skips no swarm that another window has reached since the question" {
   first.click("Turn back")
   wait(200ms)
   for tab in [first, second] {
-    expect_game(tab, ends_in, if ends_in == 7 { [] } else { [sevens] })
+    expect_game(tab, ends_in, if ends_in == 7 { [] } else { [sevens_to_chestnut_dell] })
   }
 
   expect first.count(css("dialog")) == 0

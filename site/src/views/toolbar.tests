@@ -2,7 +2,10 @@ import json
 import test_tabs { BrowserTab, css, wait }
 import ../rules/game { Entry, Journal }
 import ../rules/long_game { long_game_until }
-import ./helpers { carry, expect_game, open_game, open_saved, pass_years, twigs_in, year_of }
+import ./helpers {
+  carry, expect_game, open_game, open_saved, pass_years, plant_far_oaks, toggle_pause_for_news,
+  twigs_in, year_of,
+}
 
 with test_tabs
 
@@ -40,28 +43,27 @@ test "Undo goes back to just before the last move, and Redo returns" {
 }
 
 test "Undo and Redo go through several moves in order, and each stop is saved" {
-  planting = Entry { year: 1, deed: :plant(5) }
   carrying = Entry { year: 3, deed: :carry(0, 5, 4, :all) }
   tab = open_game()
   tab.click("Plant a wood in Far Oaks")
   pass_years(tab, 2)
   carry(tab, 4, "Alder Hollow", "Far Oaks")
   pass_years(tab, 1)
-  expect_game(tab, 4, [planting, carrying])
+  expect_game(tab, 4, [plant_far_oaks, carrying])
   tab.click("Undo")
-  expect_game(tab, 3, [planting])
+  expect_game(tab, 3, [plant_far_oaks])
   tab.click("Undo")
   expect_game(tab, 1, [])
   expect tab.is_disabled("Undo")
   tab.click("Redo")
-  expect_game(tab, 3, [planting])
+  expect_game(tab, 3, [plant_far_oaks])
   tab.click("Redo")
-  expect_game(tab, 4, [planting, carrying])
+  expect_game(tab, 4, [plant_far_oaks, carrying])
 
   // Another move takes the place of the one that was undone.
   tab.click("Undo")
   tab.click("Plant a wood in Dogwood Bend")
-  expect_game(tab, 3, [planting, Entry { year: 3, deed: :plant(3) }])
+  expect_game(tab, 3, [plant_far_oaks, Entry { year: 3, deed: :plant(3) }])
   expect tab.is_disabled("Redo")
 }
 
@@ -249,7 +251,7 @@ test "if the browser has no room for the save, the keeper is told and can play o
   expect tab.is_visible("Your changes couldn't be saved on this device.")
   tab.set_storage_full(false)
   pass_years(tab, 1)
-  expect_game(tab, 2, [Entry { year: 1, deed: :plant(5) }])
+  expect_game(tab, 2, [plant_far_oaks])
 }
 
 test "a save that is old for want of room isn't taken for another tab's" {
@@ -266,9 +268,7 @@ test "a save that is old for want of room isn't taken for another tab's" {
 
 test "the years run through the news if the keeper would rather" {
   tab = open_game()
-  tab.click("More")
-  tab.click("Pause for news")
-  tab.press("escape")
+  toggle_pause_for_news(tab)
   tab.click("Swift")
   tab.click("Play")
   wait(1s)

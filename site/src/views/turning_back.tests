@@ -2,16 +2,12 @@
 import test_tabs { BrowserTab, css, wait }
 import ../rules/game { Entry, Journal }
 import ../rules/long_game { long_game_until }
-import ./helpers { carry, expect_game, open_game, open_saved, pass_years, twigs_in, year_of }
+import ./helpers {
+  carry, expect_game, open_game, open_saved, pass_years, plant_far_oaks, sevens_to_chestnut_dell,
+  turn_back_to, twigs_in, year_of,
+}
 
 with test_tabs
-
-// Chooses a year on the spiral, where none is chosen yet, and asks to turn back to it.
-fn turn_back_to(tab: BrowserTab, year: Int) {
-  tab.focus(css(".spiral"))
-  for _ in year..year_of(tab) { tab.press("left") }
-  tab.click("Turn back to it")
-}
 
 test "turning back loses no move without a yes" {
   tab = open_saved(long_game_until(500))
@@ -24,9 +20,6 @@ fn expect_question(tab: BrowserTab, year: Int, moves: Str) {
   expect tab.is_visible("Turn back to year {year}?")
   expect tab.has_text(css("dialog"), "This drops {moves}.")
 }
-
-const far_oaks = Entry { year: 1, deed: :plant(5) }
-const sevens = Entry { year: 7, deed: :carry(0, 2, 7, :all) }
 
 test "turning back asks just when it would drop moves, and counts those of the chosen year" {
   set_time_limit(2m)
@@ -45,7 +38,7 @@ test "turning back asks just when it would drop moves, and counts those of the c
   )
   tab.click("Cancel")
   tab.reload()
-  expect_game(tab, 8, [far_oaks, sevens])
+  expect_game(tab, 8, [plant_far_oaks, sevens_to_chestnut_dell])
 
   turn_back_to(tab, 7)
   expect tab.is_visible("Turn back to year 7?")
@@ -53,20 +46,20 @@ test "turning back asks just when it would drop moves, and counts those of the c
     "This drops 1 move. Undo can bring it back, until you leave the page or play in another window."
   )
   tab.click("Turn back")
-  expect_game(tab, 7, [far_oaks])
+  expect_game(tab, 7, [plant_far_oaks])
   expect twigs_in(tab, 0).any(twig => twig.starts_with("7 ")) and twigs_in(tab, 2).is_empty()
   expect tab.is_visible("Coming collisions")
 }
 
 test "the years stop for the question, and a no changes nothing else" {
-  tab = open_saved(Journal { year: 1, entries: [far_oaks] })
+  tab = open_saved(Journal { year: 1, entries: [plant_far_oaks] })
   tab.click("Play")
   turn_back_to(tab, 1)
   wait(2s)
   expect_question(tab, 1, "1 move")
   tab.press("escape")
   wait(2s)
-  expect_game(tab, 2, [far_oaks])
+  expect_game(tab, 2, [plant_far_oaks])
   expect tab.is_visible("Play") and tab.is_disabled("Undo") and tab.is_focused("Turn back to it")
 }
 
@@ -87,20 +80,20 @@ test "a silent forest's offer asks too, and a yes leaves no dialog open" {
 }
 
 test "a yes doesn't cover a move that another window has made since the question" {
-  first = open_saved(Journal { year: 3, entries: [far_oaks] })
+  first = open_saved(Journal { year: 3, entries: [plant_far_oaks] })
   second = open_game()
   turn_back_to(first, 1)
   second.click("Plant a wood in Dogwood Bend")
   wait(200ms)
   first.click("Turn back")
   expect_question(first, 1, "2 moves")
-  expect_game(second, 3, [far_oaks, Entry { year: 3, deed: :plant(3) }])
+  expect_game(second, 3, [plant_far_oaks, Entry { year: 3, deed: :plant(3) }])
   first.click("Turn back")
   expect_game(first, 1, [])
 }
 
 test "a yes does nothing once another window has gone back further" {
-  first = open_saved(Journal { year: 8, entries: [sevens] })
+  first = open_saved(Journal { year: 8, entries: [sevens_to_chestnut_dell] })
   second = open_game()
   turn_back_to(first, 7)
   turn_back_to(second, 5)
@@ -112,7 +105,7 @@ test "a yes does nothing once another window has gone back further" {
 }
 
 test "a new forest asks just once, though it drops moves" {
-  tab = open_saved(Journal { year: 8, entries: [far_oaks, sevens] })
+  tab = open_saved(Journal { year: 8, entries: [plant_far_oaks, sevens_to_chestnut_dell] })
   tab.click("More")
   tab.click("Start a new forest")
   tab.click("Start over")
@@ -138,7 +131,11 @@ test "however the years are turned back, Undo and Redo go between the very same 
   set_time_limit(2m)
 
   // There are moves before the silent forest's offer, in its year, and in the year that's left.
-  entries = [far_oaks, Entry { year: 121, deed: :plant(4) }, Entry { year: 126, deed: :plant(3) }]
+  entries = [
+    plant_far_oaks,
+    Entry { year: 121, deed: :plant(4) },
+    Entry { year: 126, deed: :plant(3) },
+  ]
   tab = open_saved(Journal { year: 126, entries })
   tab.click("See the calendar")
   year = each(125, 121, 1)
@@ -177,7 +174,7 @@ test "the questions say that Undo lasts until another window plays, and it does"
   wait(200ms)
   expect year_of(second) == 7
   first.click("Undo")
-  expect_game(first, 9, [sevens])
+  expect_game(first, 9, [sevens_to_chestnut_dell])
 
   first.click("Redo")
   wait(200ms)

@@ -3,7 +3,7 @@ import json
 import random
 import test_tabs { BrowserTab, css, wait }
 import ../rules/game { Journal }
-import ./helpers { open_saved, toggle_pause_for_news }
+import ./helpers { open_saved, pass_years, toggle_pause_for_news }
 
 with test_tabs
 

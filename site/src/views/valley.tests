@@ -1,7 +1,7 @@
 import test_tabs { BrowserTab, css, wait }
 import ../rules/game { Entry, Journal }
 import ../rules/long_game { long_game_until }
-import ./helpers { color_in, open_game, open_saved, pass_years, rgb }
+import ./helpers { color_in, open_game, open_saved, pass_years, plant_far_oaks, rgb }
 
 with test_tabs
 
@@ -52,7 +52,7 @@ test "a swarm flies over its own grove, and only in its own year" {
 }
 
 test "an old wood counts down, falls, and can be replanted" {
-  plantings = [Entry { year: 1, deed: :plant(3) }, Entry { year: 1, deed: :plant(5) }]
+  plantings = [Entry { year: 1, deed: :plant(3) }, plant_far_oaks]
   tab = open_saved(Journal { year: 89, entries: plantings })
   expect tab.texts(css(".falling")) == ["falls in 1 year"]
   pass_years(tab, 1)
