@@ -204,3 +204,12 @@ test "however its years were set running, a window that's left saves nothing mor
     expect tab.is_visible("Play")
   }
 }
+
+test "the years run through the news if the keeper would rather" {
+  tab = open_game()
+  toggle_pause_for_news(tab)
+  tab.click("Swift")
+  tab.click("Play")
+  wait(1s)
+  expect year_of(tab) > 7
+}

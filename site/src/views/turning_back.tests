@@ -182,3 +182,29 @@ test "the questions say that Undo lasts until another window plays, and it does"
   wait(200ms)
   expect year_of(first) == 8 and first.is_disabled("Undo")
 }
+
+test "the calendar turns back to a past year, and that is saved" {
+  tab = open_game()
+  pass_years(tab, 2)
+  tab.click("Plant a wood in Far Oaks")
+  tab.press_in(css(".spiral"), "left")
+  tab.click("Turn back to it")
+  tab.click("Turn back")
+  tab.reload()
+  expect year_of(tab) == 2 and tab.texts(css(".acorns")) == ["2 acorns"]
+}
+
+test "starting over asks first, and can be undone" {
+  tab = open_game()
+  pass_years(tab, 2)
+  tab.click("More")
+  tab.click("Start a new forest")
+  tab.press("escape")
+  expect year_of(tab) == 3
+  tab.click("More")
+  tab.click("Start a new forest")
+  tab.click("Start over")
+  expect year_of(tab) == 1
+  tab.click("Undo")
+  expect year_of(tab) == 3
+}
