@@ -4,7 +4,6 @@ import test_tabs { BrowserTab, css }
 import ../rules/brood { Cycle, cycles_of }
 import ../rules/forest { Site }
 import ../rules/game { Game }
-import ../rules/grove { Share }
 import ../rules/helpers as games { Turn, play_turns, watch_for_eggs }
 import ../words
 import ./helpers { open_plans, open_saved, warning }

@@ -1,13 +1,32 @@
 // When the years stop by themselves, and stay stopped.
 import json
-import test_tabs { BrowserTab, becomes_true, css, wait }
+import test_tabs { BrowserTab, becomes_true, css, role, wait }
 import ../rules/game { Entry, Journal }
 import ../rules/long_game { long_game_until }
 import ./helpers {
   carry, expect_game, open_game, open_saved, pass_years, toggle_pause_for_news, year_of,
 }
+import ../state/commands
 
 with test_tabs
+
+test "the years stop for news, even at the swiftest pace" {
+  tab = open_game()
+  tab.click("Swift")
+  tab.click("Play")
+  wait(2s)
+  expect year_of(tab) == 7 and tab.is_visible("Play")
+  expect tab.has_text(role(:status), "Hybrid 7s are in the twigs.")
+}
+
+test "the years run through the news if the keeper would rather" {
+  tab = open_game()
+  toggle_pause_for_news(tab)
+  tab.click("Swift")
+  tab.click("Play")
+  wait(1s)
+  expect year_of(tab) > 7
+}
 
 test "a press that was meant for Pause doesn't run past the news" {
   tab = open_game()
@@ -165,6 +184,59 @@ test "nothing else ends the wait, and a press that's dropped leaves all as it wa
   expect year_of(tab) == 7 and tab.is_visible("Put it back") and tab.is_visible("Run to it")
 }
 
+// The last repeat comes after the half second in which news drops any press.
+fn hold(tab: BrowserTab, key: Str) {
+  tab.key_down(key)
+  for _ in 0..7 { tab.key_repeat(key) }
+  wait(600ms)
+  tab.key_repeat(key)
+  tab.key_up(key)
+}
+
+test "holding the key for the next swarm doesn't run past a last chance" {
+  tab = open_saved(Journal { year: 16 })
+  hold(tab, "s")
+  wait(1s)
+  expect year_of(tab) == 19 and tab.has_text(css(".guide"), "Last chance for the 3s.")
+}
+
+test "the key for Pause stops the years, however long it's held" {
+  tab = open_game()
+  tab.click("Play")
+  hold(tab, "p")
+  expect year_of(tab) == 2 and tab.is_visible("Play")
+}
+
+test "no shortcut that's held down takes the years past any kind of news" {
+  set_time_limit(2m)
+
+  // These years have a new hybrid, a last chance and a fallen wood. One key goes the other way.
+  (news_year, earlier_swarm) = each((7, 5), (19, 17), (90, 86))
+  letters = commands.all().filter(command => command.keys.size == 1 and command.id != :help)
+  tab = open_saved(Journal { year: news_year - 1 })
+  command = letters[each(0..letters.size)]
+  hold(tab, command.keys)
+  wait(1s)
+  expect year_of(tab) == if command.id == :previous_swarm { earlier_swarm } else { news_year }
+}
+
+test "nor does Enter, held on a button that passes the years" {
+  tab = open_saved(Journal { year: 18 })
+  tab.focus(each("Play", "Next year", "Next swarm"))
+  hold(tab, "enter")
+  wait(1s)
+  expect year_of(tab) == 19
+}
+
+test "a held key goes on from a new press, and through the news if the keeper would rather" {
+  tab = open_saved(Journal { year: 7 })
+  hold(tab, "n")
+  expect year_of(tab) == 16
+  toggle_pause_for_news(tab)
+  hold(tab, "n")
+  expect year_of(tab) == 25
+}
+
 // A test's window loses the focus only by being hidden. It's shown again so that it gets frames, as
 // one beside another does, and that gives it the focus back.
 fn lose_focus(tab: BrowserTab) {
@@ -205,11 +277,31 @@ test "however its years were set running, a window that's left saves nothing mor
   }
 }
 
-test "the years run through the news if the keeper would rather" {
+test "the forest waits while its tab is hidden" {
   tab = open_game()
-  toggle_pause_for_news(tab)
-  tab.click("Swift")
   tab.click("Play")
-  wait(1s)
-  expect year_of(tab) > 7
+  tab.hide()
+  wait(1m)
+  tab.show()
+  expect year_of(tab) == 2
+}
+
+test "picking up a twig stops the years" {
+  tab = open_game()
+  pass_years(tab, 1)
+  tab.click("Play")
+  tab.click("Twig of 4s in Alder Hollow")
+  wait(2s)
+  expect year_of(tab) == 3 and tab.is_visible("Put it back")
+}
+
+test "a twig that is pressed doesn't hatch under the pointer" {
+  tab = open_game()
+  pass_years(tab, 1)
+  tab.click("Play")
+  tab.hover("Twig of 4s in Alder Hollow")
+  tab.pointer_down()
+  wait(2s)
+  tab.pointer_up()
+  expect year_of(tab) == 3 and tab.is_visible("Put it back")
 }
