@@ -334,13 +334,3 @@ test "when two windows both press Carry it, it's carried once and neither says t
     expect followed_in(tab) == "" and notices_in(tab).is_empty()
   }
 }
-
-test "the strip has room for the carry and a new hybrid" {
-  tab = open_saved(Journal { year: 7 })
-  follow(tab, 11)
-  for width in [320, 390, 490, 700, 870, 1120] {
-    tab.resize(width, 800)
-    (strip, text) = (tab.bounding_box(css(".guide")), tab.bounding_box(css(".guide > div")))
-    expect headlines(tab).size == 2 and text.y + text.height <= strip.y + strip.height
-  }
-}

@@ -5,7 +5,7 @@ import ../rules/game { Entry, Game, Journal, replay }
 import ../rules/grove { Share }
 import ../rules/long_game { long_game_until }
 import ./helpers {
-  carry, headlines, open_game, open_saved, pass_years, plant_far_oaks, sevens_to_chestnut_dell,
+  carry, headlines, hint, open_game, open_saved, pass_years, sevens_to_chestnut_dell,
   toggle_pause_for_news, twigs_in, warning, year_of,
 }
 
@@ -103,9 +103,6 @@ const wait_for_eggs =
 
 const cross_threes_and_fours = "Carry twigs so that the 3s and 4s come up together."
 
-// The line under the honor that the strip suggests.
-fn hint(tab: BrowserTab) -> Text { tab.texts(css(".guide p.muted")).join("\n") }
-
 // Expects the same hint from this year to that one, and stops there.
 fn expect_hint_through(tab: BrowserTab, last: Int, expected: Str) {
   expect hint(tab) == expected
@@ -175,21 +172,6 @@ test "the 11s get the warning as the 7s do" {
 
   expect tab.has_text(css(".guide"), "Next: Raise a chorus of 11s.")
   expect hint(tab) == "{warning} Carry twigs so that the 4s and 7s come up together."
-}
-
-test "the strip has room for the warning, three pairs of parents and its button" {
-  entries = [
-    plant_far_oaks,
-    Entry { year: 1, deed: :carry(1, 0, 5, :half) },
-    Entry { year: 7, deed: :carry(0, 4, 7, :half) },
-    Entry { year: 7, deed: :carry(0, 1, 7, :all) },
-  ]
-  tab = open_saved(Journal { year: 24, entries })
-  tab.resize(each(320, 360, 490, 700, 870, 1120), 800)
-  expect hint(tab)
-    == "{warning} Carry twigs so that the 2s and 5s, or the 4s and 11s, or the 5s and 12s come up together."
-  (strip, text) = (tab.bounding_box(css(".guide")), tab.bounding_box(css(".guide > div")))
-  expect text.y + text.height <= strip.y + strip.height and tab.is_visible("Find a plan")
 }
 
 const promise_of_year_seven = "watch the 3s and 4s of Alder Hollow meet in year 7"

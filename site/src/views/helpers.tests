@@ -72,6 +72,9 @@ pub fn year_of(tab: BrowserTab) -> Int {
 // The bold words in the strip.
 pub fn headlines(tab: BrowserTab) -> List<Text> { tab.texts(css(".guide b")) }
 
+// The line under the honor that the strip suggests.
+pub fn hint(tab: BrowserTab) -> Text { tab.texts(css(".guide p.muted")).join("\n") }
+
 pub fn expect_game(tab: BrowserTab, year: Int, entries: List<Entry>) {
   saved = tab.stored(:local, "forest") else panic("nothing is saved")
   expect year_of(tab) == year and json.decode<Journal>(saved) == Journal { year, entries }

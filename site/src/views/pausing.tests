@@ -3,10 +3,10 @@ import json
 import test_tabs { BrowserTab, becomes_true, css, role, wait }
 import ../rules/game { Entry, Journal }
 import ../rules/long_game { long_game_until }
+import ../state/commands
 import ./helpers {
   carry, expect_game, open_game, open_saved, pass_years, toggle_pause_for_news, year_of,
 }
-import ../state/commands
 
 with test_tabs
 

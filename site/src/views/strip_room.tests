@@ -1,8 +1,10 @@
-// What can be seen of the news without scrolling the strip.
+// What can be seen in the strip without scrolling it. test/strip.py tries its longest words.
 import json
 import test_tabs { BrowserTab, css, wait }
 import ../rules/game { Entry, Journal }
-import ./helpers { follow, open_game, pass_years }
+import ./helpers {
+  follow, headlines, hint, open_game, open_saved, pass_years, plant_far_oaks, warning,
+}
 
 with test_tabs
 
@@ -64,4 +66,29 @@ test "fresh news is in view even if the strip had been scrolled" {
   follow(tab, 12)
   expect tab.has_text(css(".guide"), "Time to carry the 7s from Alder Hollow to Beech Hill.")
   expect_urgent_news_in_view(tab)
+}
+
+test "the strip has room for the carry and a new hybrid" {
+  tab = open_saved(Journal { year: 7 })
+  follow(tab, 11)
+  for width in [320, 390, 490, 700, 870, 1120] {
+    tab.resize(width, 800)
+    (strip, text) = (tab.bounding_box(css(".guide")), tab.bounding_box(css(".guide > div")))
+    expect headlines(tab).size == 2 and text.y + text.height <= strip.y + strip.height
+  }
+}
+
+test "the strip has room for the warning, three pairs of parents and its button" {
+  entries = [
+    plant_far_oaks,
+    Entry { year: 1, deed: :carry(1, 0, 5, :half) },
+    Entry { year: 7, deed: :carry(0, 4, 7, :half) },
+    Entry { year: 7, deed: :carry(0, 1, 7, :all) },
+  ]
+  tab = open_saved(Journal { year: 24, entries })
+  tab.resize(each(320, 360, 490, 700, 870, 1120), 800)
+  expect hint(tab)
+    == "{warning} Carry twigs so that the 2s and 5s, or the 4s and 11s, or the 5s and 12s come up together."
+  (strip, text) = (tab.bounding_box(css(".guide")), tab.bounding_box(css(".guide > div")))
+  expect text.y + text.height <= strip.y + strip.height and tab.is_visible("Find a plan")
 }
