@@ -38,7 +38,7 @@ spec fn is_truthful(hint: Hint, honor: Honor, living: [Cycle], forecast: [Year])
   if will_lay_again(forecast, cycle) { hint == :shelter } else { hint is :breed_more(_) }
 }
 
-// A collision's eggs are called the first just when the forest has never had their cycle.
+// The awaited eggs are called the first just when the forest has never had their cycle.
 spec fn remembers(hint: Hint, honor: Honor, ever_had: [Cycle]) -> Bool {
   match hint {
     :breed(:await_birth(laying)) | :breed_more(:await_birth(laying)) =>
