@@ -1,9 +1,29 @@
 import test_tabs { css, wait }
 import ./rules/game { Entry }
 import ./rules/long_game { long_game_until }
-import ./views/helpers { carry, open_game, open_saved, twigs_in, year_of }
+import ./views/helpers { carry, headlines, open_game, open_saved, twigs_in, year_of }
 
 with test_tabs
+
+test "the first game in README.md goes just as it's shown" {
+  set_time_limit(2m)
+  tab = open_game()
+  tab.click("Play")
+  wait(6s)
+  expect year_of(tab) == 7 and headlines(tab) == ["Hybrid 7s are in the twigs."]
+  expect tab.texts(css(".waiting li")).has("7 10,000 eggs. Eaten up in year 14. Year 14")
+  tab.click(css(".twig", text: "7 10k"))
+  expect tab.texts(css("#prospect-2 span")) == ["Lasts past year 147."]
+  tab.click("Hang it in Chestnut Dell")
+  expect tab.has_text(css(".toast"), "Foster parent")
+  tab.click("Play")
+  wait(10s)
+  expect year_of(tab) == 19 and headlines(tab) == ["Last chance for the 3s."]
+  tab.click(css(".waiting button", text: "Year 21"))
+  wait(1s)
+  expect year_of(tab) == 21
+    and tab.texts(css(".toast")).any(notice => notice.contains("A new song"))
+}
 
 test "a busy forest fits every screen" {
   tab = open_saved(long_game_until(45))
