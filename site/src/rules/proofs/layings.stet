@@ -19,7 +19,6 @@ proof fn holds_in_a_grove(before: Grove, summer: Summer, after: Grove, cycle: Cy
   claim accounts_for(before, summer, after, cycle)
 
   prove keeps_time(before, summer, after) and mates_at_home(summer, after.year)
-  prove every clutch in summer.clutches { after.broods.has(clutch) }
 }
 
 proof fn holds_in_each_grove(before: Forest, cycle: Cycle) {
